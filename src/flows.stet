@@ -1,0 +1,150 @@
+// Works out how power divides among a grid's closed lines.
+//
+// Power runs downhill. Every station is at the same height, and each other place has a *drop*
+// below them. A line's flow is the difference between the drops at its ends, over its resistance.
+import ./equations { Equation, Term }
+import ./fraction { Fraction }
+import ./grid { Grid, Line, Period }
+
+// Drops and flows are numerators over `denominator`. A flow is positive if it runs to a line's
+// `to`.
+pub type Flows {
+  pub readonly is_powered: List<Bool>,
+  pub readonly drops: List<Int>,
+  pub readonly by_line: List<Int>,
+  pub readonly denominator: Int,
+} where denominator > 0
+
+// What enters the place along its lines, less what leaves along them.
+pub spec fn net_inflow(grid: Grid, by_line: [Int], place: Int) -> Int {
+  require by_line.size == grid.lines.size
+
+  range_list(0, grid.lines.size).sum(index => {
+    line = grid.lines[index]
+    if line.to == place { by_line[index] } else if line.from == place { -by_line[index] } else { 0 }
+  })
+}
+
+pub fn Flows.new(grid: Grid, closed: [Bool], period: Period) -> Flows {
+  require closed.size == grid.lines.size
+  claim result.by_line.size == grid.lines.size
+  claim result.is_powered.size == grid.places.size and result.drops.size == grid.places.size
+
+  // What enters a town or a junction leaves it or is used there. A town gets all it asks, or
+  // nothing.
+  claim every index, place in grid.places {
+    if place.role != :station {
+      net_inflow(grid, result.by_line, index)
+        == if result.is_powered[index] { place.demand(period) * result.denominator } else { 0 }
+    }
+  }
+
+  // Power divides by resistance, and an open line carries none.
+  claim every index, line in grid.lines {
+    result.by_line[index] * line.resistance
+      == if closed[index] { result.drops[line.to] - result.drops[line.from] } else { 0 }
+  }
+
+  // Stations push equally hard, and their power reaches across every closed line.
+  claim every index, place in grid.places {
+    if place.role == :station { result.is_powered[index] and result.drops[index] == 0 }
+  }
+
+  claim every index, line in grid.lines {
+    if closed[index] { result.is_powered[line.from] == result.is_powered[line.to] }
+  }
+
+  // The unknowns are the drops and then the flows. The solver works backward, so it uses each
+  // line's equation first, and then always finds a place's own drop in that place's equation.
+  is_powered = find_powered(grid, closed)
+  of_places = List.filled_by(
+    grid.places.size,
+    index => place_equation(grid, index, is_powered[index], period),
+  )
+  of_lines = List.filled_by(grid.lines.size, index => line_equation(grid, index, closed[index]))
+  spec parts = (of_places, of_lines)
+  system = of_places + of_lines
+  solution = equations.solve(system)
+  drops = solution.numerators[..grid.places.size]
+  by_line = solution.numerators[grid.places.size..]
+  prove every index in 0..grid.places.size { system[index] == parts.0[index] }
+  prove every index in 0..grid.lines.size { system[grid.places.size + index] == parts.1[index] }
+  prove every index in 0..grid.places.size {
+    if not is_powered[index] { drops[index] == 0 }
+  }
+
+  prove every index, line in grid.lines {
+    if not is_powered[line.from] or not is_powered[line.to] { by_line[index] == 0 }
+  }
+
+  prove every index in 0..grid.places.size {
+    if not is_powered[index] { net_inflow(grid, by_line, index) == 0 }
+  }
+
+  Flows { is_powered, drops, by_line, denominator: solution.denominator }
+}
+
+// The megawatts on a line, whichever way they run.
+pub fn Flows.load(self, line: Size) -> Fraction { Fraction(@by_line[line].abs(), @denominator) }
+
+// A line's load as a share of its limit.
+pub fn Flows.strain(self, grid: Grid, line: Size) -> Fraction {
+  Fraction(@by_line[line].abs(), @denominator * grid.lines[line].limit)
+}
+
+// Which places are joined to a station by closed lines.
+fn find_powered(grid: Grid, closed: [Bool]) -> List<Bool> {
+  require closed.size == grid.lines.size
+  claim result.size == grid.places.size
+  claim every index, place in grid.places {
+    if place.role == :station { result[index] }
+  }
+
+  claim every index, line in grid.lines {
+    if closed[index] { result[line.from] == result[line.to] }
+  }
+
+  live_lines = grid.lines_where(index => closed[index]).map(index => grid.lines[index])
+  var is_powered = grid.places.map(place => place.role == :station)
+  while live_lines.first_where(line => is_powered[line.from] != is_powered[line.to]) is some(next) {
+    is_powered[next.from] = true
+    is_powered[next.to] = true
+  }
+
+  is_powered
+}
+
+// A station supplies whatever is drawn from it, and a place that's cut off has no flows to balance,
+// so their equations just say that the drop is 0.
+fn place_equation(grid: Grid, index: Size, is_powered: Bool, period: Period) -> Equation {
+  claim if grid.places[index].role != :station and is_powered {
+    every values: List<Int> {
+      if values.size == grid.places.size + grid.lines.size {
+        equations.sum_of(result.terms, values)
+          == net_inflow(grid, values[grid.places.size..], index)
+      }
+    }
+  }
+
+  place = grid.places[index]
+  if place.role == :station or not is_powered {
+    return Equation { terms: [Term { factor: 1, unknown: index }] }
+  }
+
+  terms = List.filled_by(grid.lines.size, at => {
+    line = grid.lines[at]
+    factor = if line.to == index { 1 } else if line.from == index { -1 } else { 0 }
+    Term { factor, unknown: grid.places.size + at }
+  })
+
+  Equation { terms, total: place.demand(period) }
+}
+
+fn line_equation(grid: Grid, index: Size, is_closed: Bool) -> Equation {
+  line = grid.lines[index]
+  flow = Term { factor: line.resistance, unknown: grid.places.size + index }
+  if not is_closed { return Equation { terms: [flow] } }
+  Equation {
+    terms: [flow, Term { factor: 1, unknown: line.from }, Term { factor: -1, unknown: line.to }],
+  }
+}

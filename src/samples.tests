@@ -1,0 +1,47 @@
+// Grids for the other tests.
+import random
+import ./grid { Grid, Line, Place, Role, Switch }
+
+// Lines AB, AC and BC join a station and two towns. BC is open, so the surge overloads AB.
+pub fn triangle() -> Grid {
+  Grid {
+    places: [
+      Place { name: "Ash", role: :station },
+      Place { name: "Bray", role: :town(20, 40), column: 1 },
+      Place { name: "Cole", role: :town(5, 10), row: 1 },
+    ],
+    lines: [
+      Line { from: 0, to: 1, resistance: 1, limit: 35, switch: :closed },
+      Line { from: 0, to: 2, resistance: 1, limit: 25 },
+      Line { from: 1, to: 2, resistance: 2, limit: 20, switch: :open },
+    ],
+  }
+}
+
+// It may have islands, parallel lines, several stations or none.
+pub fn random_grid(seed: u32) -> Grid {
+  var rng = random.new(seed)
+  places = List.filled_by(rng.between(2, 6), index => {
+    role: Role = match rng.below(if index == 0 { 2 } else { 6 }) {
+      0 => :station
+      1 if index == 0 and rng.chance(0.9) => :station
+      1 => :junction
+      else => :town(rng.between(1, 4), rng.between(4, 9))
+    }
+
+    Place { name: "ABCDEF"[index..index + 1], role }
+  })
+
+  lines = List.filled_by(rng.between(0, 9), _ => {
+    from = rng.below(places.size)
+    Line {
+      from,
+      to: (from + rng.between(1, places.size - 1)) % places.size,
+      resistance: rng.between(1, 5),
+      limit: rng.between(2, 14),
+      switch: Switch.all[rng.below(3)],
+    }
+  })
+
+  Grid { places, lines }
+}
