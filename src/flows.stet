@@ -4,11 +4,13 @@
 // below them. A line's flow is the difference between the drops at its ends, over its resistance.
 import ./equations { Equation, Term }
 import ./fraction { Fraction }
-import ./grid { Grid, Line, Period }
+import ./grid { Grid, Period, Place }
 
 // Drops and flows are numerators over `denominator`. A flow is positive if it runs to a line's
 // `to`.
 pub type Flows {
+  pub readonly period: Period,
+  pub readonly closed: List<Bool>,
   pub readonly is_powered: List<Bool>,
   pub readonly drops: List<Int>,
   pub readonly by_line: List<Int>,
@@ -27,6 +29,7 @@ pub spec fn net_inflow(grid: Grid, by_line: [Int], place: Int) -> Int {
 
 pub fn Flows.new(grid: Grid, closed: [Bool], period: Period) -> Flows {
   require closed.size == grid.lines.size
+  claim result.period == period and result.closed == closed
   claim result.by_line.size == grid.lines.size
   claim result.is_powered.size == grid.places.size and result.drops.size == grid.places.size
 
@@ -81,7 +84,7 @@ pub fn Flows.new(grid: Grid, closed: [Bool], period: Period) -> Flows {
     if not is_powered[index] { net_inflow(grid, by_line, index) == 0 }
   }
 
-  Flows { is_powered, drops, by_line, denominator: solution.denominator }
+  Flows { period, closed, is_powered, drops, by_line, denominator: solution.denominator }
 }
 
 // The megawatts on a line, whichever way they run.
@@ -89,7 +92,44 @@ pub fn Flows.load(self, line: Size) -> Fraction { Fraction(@by_line[line].abs(),
 
 // A line's load as a share of its limit.
 pub fn Flows.strain(self, grid: Grid, line: Size) -> Fraction {
+  claim (result.numerator > result.denominator) == @is_overloaded(grid, line)
+
   Fraction(@by_line[line].abs(), @denominator * grid.lines[line].limit)
+}
+
+pub spec fn is_over_limit(grid: Grid, flows: Flows, index: Int) -> Bool {
+  flows.by_line.get(index) is some(flow)
+    and grid.lines.get(index) is some(line)
+    and max(flow, -flow) > line.limit * flows.denominator
+}
+
+pub fn Flows.is_overloaded(self, grid: Grid, line: Size) -> Bool {
+  claim result == is_over_limit(grid, self, line)
+
+  @by_line[line].abs() > @denominator * grid.lines[line].limit
+}
+
+// The line that's under the most strain, or the first of them.
+pub fn Flows.busiest_line(self, grid: Grid) -> Size? {
+  var busiest: Size? = none
+  for line in 0..grid.lines.size {
+    if busiest is some(other) and not @strain(grid, line).is_above(@strain(grid, other)) {
+      continue
+    }
+
+    busiest = line
+  }
+
+  busiest
+}
+
+pub fn Flows.dark_towns(self, grid: Grid) -> List<Place> {
+  var towns = List<Place>()
+  for index, place in grid.places {
+    if place.role is :town(_, _) and not @is_powered[index] { towns.push(place) }
+  }
+
+  towns
 }
 
 // Which places are joined to a station by closed lines.

@@ -1,0 +1,64 @@
+// Plays out a chain of failures.
+import ./flows { Flows, is_over_limit }
+import ./grid { Grid, Period }
+
+// Lines that tripped together, and the flows that made them.
+pub data Trip { lines: List<Size>, flows: Flows }
+
+pub data Cascade { trips: List<Trip>, settled: Flows }
+
+// Trips the worst line, lets the power divide again, and repeats until every line holds.
+pub fn Cascade.new(grid: Grid, closed: [Bool], period: Period) -> Cascade {
+  claim every trip in result.trips {
+    every line in trip.lines { is_over_limit(grid, trip.flows, line) }
+  }
+
+  claim every line in 0..grid.lines.size { not is_over_limit(grid, result.settled, line) }
+
+  var trips = List<Trip>(), still_closed = copy closed
+  loop {
+    invariant every trip in trips {
+      every line in trip.lines { is_over_limit(grid, trip.flows, line) }
+    }
+
+    flows = Flows(grid, still_closed, period)
+    lines = worst_overloads(grid, flows)
+    if lines.is_empty() { return Cascade { trips, settled: flows } }
+
+    for line in lines { still_closed[line] = false }
+    trips.push(Trip { lines, flows })
+  }
+}
+
+// The lines that are furthest over their limits, in proportion.
+fn worst_overloads(grid: Grid, flows: Flows) -> List<Size> {
+  claim every line in result { is_over_limit(grid, flows, line) }
+  claim every line in 0..grid.lines.size {
+    if is_over_limit(grid, flows, line) { not result.is_empty() }
+  }
+
+  var worst = List<Size>()
+  for line in 0..grid.lines.size {
+    if not flows.is_overloaded(grid, line) { continue }
+    if worst.first() is some(rival) {
+      if flows.strain(grid, rival).is_above(flows.strain(grid, line)) { continue }
+      if flows.strain(grid, line).is_above(flows.strain(grid, rival)) { worst.clear() }
+    }
+
+    worst.push(line)
+  }
+
+  worst
+}
+
+// The flows once this many of the trips have happened.
+pub fn Cascade.after(self, trip_count: Size) -> read Flows {
+  require trip_count <= @trips.size
+
+  if trip_count < @trips.size { @trips[trip_count].flows } else { @settled }
+}
+
+// The megawatts that the towns left in the dark wanted.
+pub fn Cascade.shortfall(self, grid: Grid) -> Int {
+  @settled.dark_towns(grid).sum(town => town.demand(@settled.period))
+}

@@ -1,0 +1,27 @@
+import ./samples { random_grid, triangle }
+
+// With every line closed, the surge loads them with 32 1/2, 17 1/2 and 7 1/2.
+fn surge_with(limits: [Int; 3]) -> (List<List<Size>>, Int) {
+  var grid = triangle()
+  for index, limit in limits { grid.lines[index].limit = limit }
+  cascade = Cascade(grid, [true, true, true], :surge)
+  (cascade.trips.map(trip => trip.lines), cascade.shortfall(grid))
+}
+
+test "one trip overloads the next line" { expect surge_with([35, 25, 7]) == ([[2], [0]], 40) }
+
+test "a line that's exactly at its limit holds" { expect surge_with([40, 25, 7]) == ([[2]], 0) }
+
+test "the worst line in proportion goes first, which can save another" {
+  expect surge_with([40, 12, 5]) == ([[2]], 0)
+}
+
+test "lines that tie trip together" { expect surge_with([13, 25, 3]) == ([[0, 2]], 40) }
+
+test "a chain ends, having opened just the lines that it reports" (seed: u32) {
+  grid = random_grid(seed)
+  closed = grid.closed_after([])
+  cascade = Cascade(grid, closed, :surge)
+  expect cascade.trips.flat_map(trip => trip.lines).sorted()
+    == grid.lines_where(line => closed[line] != cascade.settled.closed[line])
+}
