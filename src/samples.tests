@@ -45,3 +45,10 @@ pub fn random_grid(seed: u32) -> Grid {
 
   Grid { places, lines }
 }
+
+// Up to four moves, on the switches that these numbers pick.
+pub fn pick_moves(grid: Grid, picks: [u8]) -> List<Size> {
+  switches = grid.switches()
+  if switches.is_empty() { return [] }
+  picks.first_items(4).map(pick => switches[Int(pick) % switches.size])
+}

@@ -1,0 +1,52 @@
+// Judges a plan, which is a list of moves. Each move is the line whose switch is thrown.
+import ./cascade { Cascade }
+import ./flows { Flows, is_over_limit }
+import ./grid { Grid, Period }
+
+// These are in order, from best to worst.
+pub type Ending = won | failed_in_surge | failed_at_switch
+
+// `moves` stops at the one that broke the grid, if any did. `cascade` is what happened last.
+pub data Attempt { moves: List<Size>, ending: Ending, cascade: Cascade }
+
+pub spec fn is_supplied_within_limits(grid: Grid, flows: Flows) -> Bool {
+  (every index, place in grid.places {
+    if place.role is :town(_, _) { flows.is_powered.get(index) == true }
+  }) and every line in 0..grid.lines.size { not is_over_limit(grid, flows, line) }
+}
+
+pub fn flows_after(grid: Grid, moves: [Size], period: Period) -> Flows {
+  Flows(grid, grid.closed_after(moves), period)
+}
+
+pub fn is_safe_after(grid: Grid, moves: [Size], period: Period) -> Bool {
+  claim result == is_supplied_within_limits(grid, flows_after(grid, moves, period))
+
+  flows = flows_after(grid, moves, period)
+  for line in 0..grid.lines.size {
+    if flows.is_overloaded(grid, line) { return false }
+  }
+
+  flows.dark_towns(grid).is_empty()
+}
+
+// Makes the moves, and then brings on the surge.
+pub fn Attempt.new(grid: Grid, moves: [Size]) -> Attempt {
+  claim (result.ending == :won)
+    == (is_safe_after(grid, moves, :surge)
+      and every count in 1..=moves.size { is_safe_after(grid, moves[..count], :first_half) })
+
+  for count in 1..=moves.size {
+    made = moves[..count]
+    if not is_safe_after(grid, made, :first_half) {
+      cascade = Cascade(grid, grid.closed_after(made), :first_half)
+      return Attempt { moves: made, ending: :failed_at_switch, cascade }
+    }
+  }
+
+  ending: Ending = if is_safe_after(grid, moves, :surge) { :won } else { :failed_in_surge }
+  Attempt { moves, ending, cascade: Cascade(grid, grid.closed_after(moves), :surge) }
+}
+
+// The flows that decided it, before anything tripped.
+pub fn Attempt.peak(self) -> read Flows { @cascade.after(0) }
