@@ -32,6 +32,8 @@ pub fn Place.demand(self, period: Period) -> Int {
   }
 }
 
+pub fn Grid.towns(self) -> List<Place> { @places.filter(place => place.role is :town(_, _)) }
+
 // A line is named by the initials of its ends.
 pub fn Grid.line_name(self, index: Size) -> Text {
   line = @lines[index]
