@@ -110,14 +110,12 @@ pub fn Flows.is_overloaded(self, grid: Grid, line: Size) -> Bool {
 }
 
 // The line that's under the most strain, or the first of them.
-pub fn Flows.busiest_line(self, grid: Grid) -> Size? {
-  var busiest: Size? = none
-  for line in 0..grid.lines.size {
-    if busiest is some(other) and not @strain(grid, line).is_above(@strain(grid, other)) {
-      continue
-    }
+pub fn Flows.busiest_line(self, grid: Grid) -> Size {
+  require not grid.lines.is_empty()
 
-    busiest = line
+  var busiest: Size = 0
+  for line in 1..grid.lines.size {
+    if @strain(grid, line).is_above(@strain(grid, busiest)) { busiest = line }
   }
 
   busiest

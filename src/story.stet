@@ -1,4 +1,6 @@
 // Says in words what happened to a grid.
+import ./attempt { Attempt }
+import ./blame { Blame }
 import ./cascade { Cascade }
 import ./grid { Grid, Place }
 
@@ -26,6 +28,88 @@ pub fn chain_of_failures(grid: Grid, cascade: Cascade) -> List<Text> {
   }
 
   events
+}
+
+// Explains which switch mattered most, on a grid that allows `minutes` moves.
+pub fn explanation(grid: Grid, attempt: Attempt, minutes: Size) -> Text {
+  blame = Blame(grid, attempt, minutes)
+  why = match blame.reason {
+    :broke_the_grid(safe_after) => explain_break(grid, attempt, safe_after)
+    :changes_the_ending(replay) => explain_replay(grid, attempt, blame.switch, replay, minutes)
+    :begins_a_win(move_count) =>
+      "No one change to your plan would have helped, but {doing(grid, [], blame.switch)} "
+        + "begins a win in {move_count.with_noun("move", "moves")}."
+  }
+
+  "The switch that mattered most was {grid.line_name(blame.switch)}. {why}"
+}
+
+fn explain_break(grid: Grid, attempt: Attempt, safe_after: Size?) -> Text {
+  what = "All was well until {doing_last(grid, attempt)} {damage(grid, attempt.cascade)}."
+  other = safe_after else return what
+  "{what} It would have been safe after {doing(grid, attempt.moves[..attempt.moves.size - 1], other)}."
+}
+
+fn explain_replay(
+  grid: Grid,
+  attempt: Attempt,
+  switch: Size,
+  replay: Attempt,
+  minutes: Size,
+) -> Text {
+  name = grid.line_name(switch)
+  is_closed = grid.closed_after(replay.moves)[switch]
+  supposing = if not replay.moves.has(switch) {
+    "Had you left {name} {if is_closed { "closed" } else { "open" }}"
+  } else {
+    timing = if replay.moves.size > minutes {
+      "with one more minute"
+    } else {
+      "just before halftime"
+    }
+
+    "Had you {if is_closed { "closed" } else { "opened" }} {name} {timing}"
+  }
+
+  if replay.ending == :failed_at_switch {
+    return "{supposing}, {doing_last(grid, replay)} would have {damage(grid, replay.cascade)}."
+  }
+
+  // The line to watch is the first to trip in the worse of the two.
+  worse = if attempt.ending == :won { replay } else { attempt }
+  line = worse.peak().busiest_line(grid)
+  outcome = if replay.ending == :won {
+    "The grid would have held."
+  } else {
+    "The surge would {if attempt.ending == :won { "" } else { "still " }}have {damage(grid, replay.cascade)}."
+  }
+
+  load = attempt.peak().load(line)
+  replayed_load = replay.peak().load(line)
+  if load == replayed_load { return "{supposing}, less would have gone dark. {outcome}" }
+  "{supposing}, the kettles would have put {replayed_load} MW on {grid.line_name(line)} instead of {load}, "
+    + "against its limit of {grid.lines[line].limit}. {outcome}"
+}
+
+// What throwing the switch does after these moves, as in "opening AB".
+fn doing(grid: Grid, moves: [Size], switch: Size) -> Text {
+  verb = if grid.closed_after(moves)[switch] { "opening" } else { "closing" }
+  "{verb} {grid.line_name(switch)}"
+}
+
+fn doing_last(grid: Grid, attempt: Attempt) -> Text {
+  last = attempt.moves.size - 1
+  doing(grid, attempt.moves[..last], attempt.moves[last])
+}
+
+// As in "tripped AB and blacked out Bray".
+fn damage(grid: Grid, cascade: Cascade) -> Text {
+  tripped = cascade.trips.flat_map(trip => trip.lines).map(line => grid.line_name(line))
+  dark = cascade.settled.dark_towns(grid)
+  var harms = List<Text>()
+  if not tripped.is_empty() { harms.push("tripped {listed(tripped)}") }
+  if not dark.is_empty() { harms.push("blacked out {names(dark)}") }
+  harms.join(if tripped.size > 1 { ", and " } else { " and " })
 }
 
 fn names(places: [Place]) -> Text { listed(places.map(place => place.name)) }

@@ -21,3 +21,29 @@ test "a town goes dark only once, and can do so before anything trips" {
 }
 
 expect listed(["a", "b", "c"]) == "a, b and c"
+
+fn explained(moves: [Size], minutes: Size = 3) -> Text {
+  explanation(triangle(), Attempt(triangle(), moves), minutes)
+}
+
+test "explains a win by what would have happened without the switch" {
+  expect explained([2])
+    == "The switch that mattered most was BC. Had you left BC open, the kettles would "
+      + "have put 40 MW on AB instead of 32 1/2, against its limit of 35. "
+      + "The surge would have tripped AB and blacked out Bray."
+  expect explained([2, 0, 0]).ends_with("BC open, opening AB would have blacked out Bray.")
+}
+
+test "explains a loss by what would have helped, and admits if there wasn't time" {
+  expect explained([])
+    == "The switch that mattered most was BC. Had you closed BC just before halftime, "
+      + "the kettles would have put 32 1/2 MW on AB instead of 40, against its limit of 35. "
+      + "The grid would have held."
+  expect explained([2, 2], minutes: 2).contains("Had you closed BC with one more minute")
+}
+
+test "explains a switch that was thrown too soon" {
+  expect explained([0])
+    == "The switch that mattered most was AB. All was well until opening AB blacked "
+      + "out Bray. It would have been safe after closing BC."
+}

@@ -1,0 +1,84 @@
+// Finds the switch that mattered most, by replaying an attempt with one switch treated differently.
+import ./attempt { Attempt, is_safe_after }
+import ./fraction { Fraction }
+import ./grid { Grid }
+import ./search { find_route }
+
+pub data Blame { switch: Size, reason: Reason }
+
+pub type Reason =
+  // Throwing it broke the grid. It would have been safe just after throwing this other switch.
+  | broke_the_grid(safe_after: Size?)
+  // The replay either leaves it alone throughout, or throws it once more at the end.
+  | changes_the_ending(replay: Attempt)
+  // No replay was any better, but the shortest win begins with it.
+  | begins_a_win(move_count: Size)
+
+// The grid must need a change, and be winnable within `minutes` moves.
+pub fn Blame.new(grid: Grid, attempt: Attempt, minutes: Size) -> Blame {
+  match attempt.ending {
+    :won => most_needed(grid, attempt)
+    :failed_in_surge => most_missed(grid, attempt) else first_of_a_win(grid, minutes)
+    :failed_at_switch => last_thrown(grid, attempt.moves)
+  }
+}
+
+// The player's switch whose replay ends worst.
+fn most_needed(grid: Grid, attempt: Attempt) -> Blame {
+  var switch = attempt.moves[0], worst = Attempt(grid, leaving_alone(attempt.moves, switch))
+  for other in attempt.moves[1..] {
+    replayed = Attempt(grid, leaving_alone(attempt.moves, other))
+    if is_worse(grid, replayed, worst) {
+      switch = other
+      worst = replayed
+    }
+  }
+
+  Blame { switch, reason: :changes_the_ending(worst) }
+}
+
+// The switch whose replay ends best, if that's better than what happened.
+fn most_missed(grid: Grid, attempt: Attempt) -> Blame? {
+  var switch: Size? = none, best = attempt
+  for other in grid.switches() {
+    for plan in [leaving_alone(attempt.moves, other), attempt.moves + [other]] {
+      replayed = Attempt(grid, plan)
+      if is_worse(grid, best, replayed) {
+        switch = other
+        best = replayed
+      }
+    }
+  }
+
+  Blame { switch: try switch, reason: :changes_the_ending(best) }
+}
+
+fn first_of_a_win(grid: Grid, minutes: Size) -> Blame {
+  route = find_route(grid, [], minutes) else panic("every grid can be won")
+  Blame { switch: route.rest[0], reason: :begins_a_win(route.rest.size) }
+}
+
+fn last_thrown(grid: Grid, moves: [Size]) -> Blame {
+  earlier = moves[..moves.size - 1]
+  switch = moves[earlier.size]
+  safe_after = grid.switches().first_where(other => {
+    is_safe_after(grid, earlier + [other], :first_half)
+      and is_safe_after(grid, earlier + [other, switch], :first_half)
+  })
+
+  Blame { switch, reason: :broke_the_grid(safe_after) }
+}
+
+fn leaving_alone(moves: [Size], switch: Size) -> List<Size> { moves.filter(move => move != switch) }
+
+// Compares how they ended, then how much demand went dark, and then the highest strain on a line.
+fn is_worse(grid: Grid, first: Attempt, second: Attempt) -> Bool {
+  first_harm = (Int(first.ending), first.cascade.shortfall(grid))
+  second_harm = (Int(second.ending), second.cascade.shortfall(grid))
+  if first_harm != second_harm { return first_harm > second_harm }
+  peak_strain(grid, first).is_above(peak_strain(grid, second))
+}
+
+fn peak_strain(grid: Grid, attempt: Attempt) -> Fraction {
+  attempt.peak().strain(grid, attempt.peak().busiest_line(grid))
+}
