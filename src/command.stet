@@ -1,0 +1,60 @@
+// Reads what the player types.
+
+pub type Verb = open | close | toggle
+
+pub type Command =
+  | switch(verb: Verb, line: Text)
+  | halftime
+  | undo
+  | restart
+  | look
+  | grids
+  | grid(number: Int)
+  | next
+  | help
+  | quit
+
+pub const help = """
+  Every town must stay lit, and every line within its limit, after each switch
+  and when the kettles go on. Power divides among all closed lines, and more of
+  it takes the paths of low resistance. Stations supply whatever is drawn from
+  them. The line furthest over its limit trips, and the power divides again.
+
+    open AB, close AB  throw a line's switch, which takes a minute (or just AB)
+    halftime           blow the whistle and switch on the kettles (or go)
+    undo, restart      take back your last step, or all of them
+    look               show the grid again
+    grids              list the grids
+    grid 3, next       play another grid
+    help, quit
+  """
+
+pub fn parse(typed: Str) -> Command? {
+  lower = typed.lower_ascii()
+  match lower.words().list() {
+    ["open", line] => :switch(:open, line.upper_ascii())
+    ["close", line] => :switch(:close, line.upper_ascii())
+    ["halftime" | "go"] => :halftime
+    ["undo"] => :undo
+    ["restart"] => :restart
+    ["look"] => :look
+    ["grids"] => :grids
+    ["grid", number] => :grid(try number.to_int())
+    ["next"] => :next
+    ["help" | "?"] => :help
+    ["quit" | "exit" | "q"] => :quit
+    [line] if line.size == 2 => :switch(:toggle, line.upper_ascii())
+    else => none
+  }
+}
+
+test "case and spacing don't matter" {
+  expect parse("  OPEN \t ab ") == :switch(:open, "AB")
+  expect parse("bc") == :switch(:toggle, "BC")
+  expect parse("Go") == :halftime
+  expect parse("grid 3") == :grid(3)
+}
+
+test "anything else isn't a command" {
+  expect parse(each("", "open", "open ab bc", "grid three", "brew tea")) is none
+}
