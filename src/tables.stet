@@ -17,9 +17,7 @@ pub fn loads(grid: Grid, is_set_closed: [Bool], columns: [(Text, Flows)]) -> Tex
       "{line.resistance}",
       "{line.limit}",
     ]
-    for (_, flows) in columns {
-      row.push(load_cell(grid, flows, index, is_set_closed[index]))
-    }
+    for (_, flows) in columns { row.push(load_cell(grid, flows, index)) }
 
     rows.push(row)
   }
@@ -27,10 +25,8 @@ pub fn loads(grid: Grid, is_set_closed: [Bool], columns: [(Text, Flows)]) -> Tex
   unicode.format_table(rows, [:left, :left, :left, :right, :right]).trim_end()
 }
 
-fn load_cell(grid: Grid, flows: Flows, index: Size, is_set_closed: Bool) -> Text {
-  if not flows.closed[index] {
-    return if is_set_closed { "tripped" } else { "  -" }
-  }
+fn load_cell(grid: Grid, flows: Flows, index: Size) -> Text {
+  if not flows.closed[index] { return "  -" }
 
   // The whole parts line up, so that a column is easy to scan.
   load = "{flows.load(index)}"

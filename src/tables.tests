@@ -1,6 +1,6 @@
 import ./samples { triangle }
 
-test "shows each line's exact load, and marks overloads and trips" {
+test "shows each line's exact load, and marks overloads and open lines" {
   grid = triangle()
   all_closed = [true, true, true]
   peak = Flows(grid, all_closed, :surge)
@@ -9,7 +9,7 @@ test "shows each line's exact load, and marks overloads and trips" {
     Line  Joins      Switch  Resist.  Limit  Peak     After
     AB    Ash-Bray   closed        1     35   32 1/2   40 !
     AC    Ash-Cole                 1     25   17 1/2   10
-    BC    Bray-Cole  closed        2     20    7 1/2  tripped
+    BC    Bray-Cole  closed        2     20    7 1/2    -
     """
 }
 

@@ -1,0 +1,73 @@
+// Shows a round as it stands: the map, the loads, and what happened if it has ended.
+import unicode/wrapping
+import ./attempt { Attempt, flows_after }
+import ./diagram
+import ./round { Round }
+import ./story
+import ./tables
+
+const width = 79
+
+pub fn show(round: Round) -> Text {
+  sections = if round.ending is none { in_play(round) } else { ended(round) }
+  sections.join("\n\n")
+}
+
+// Wraps the text, and indents all but its first line.
+pub fn paragraph(text: Str, indent: Str = "") -> Text {
+  wrapping.at_spaces(text, F64(width - indent.size), word => F64(word.size)).join("\n{indent}")
+}
+
+// Only the untouched grid has a forecast, which leaves the player to judge what their moves will
+// do.
+fn in_play(round: Round) -> List<Text> {
+  grid = round.grid
+  moves = round.moves
+  now = flows_after(grid, moves, :first_half)
+  loads = if moves.is_empty() {
+    tables.loads(grid, now.closed, [
+      ("MW now", now),
+      ("At halftime", flows_after(grid, [], :surge)),
+    ])
+  } else {
+    before = flows_after(grid, moves[..moves.size - 1], :first_half)
+    tables.loads(grid, now.closed, [("MW before", before), ("MW now", now)])
+  }
+
+  [diagram.draw(grid, now, now.closed), loads, tables.demands(grid), time_left(round)]
+}
+
+fn time_left(round: Round) -> Text {
+  minutes = round.minutes - round.moves.size
+  if minutes == 0 {
+    return "There's no time for another switch. Type halftime, or undo."
+  }
+
+  "{minutes.with_noun("minute", "minutes")} to go. Throw a switch, or type halftime."
+}
+
+fn ended(round: Round) -> List<Text> {
+  grid = round.grid
+  attempt = Attempt(grid, round.moves)
+  peak = attempt.peak()
+  var sections = List<Text>()
+  if round.is_after_whistle() {
+    before = flows_after(grid, round.moves, :first_half)
+    sections.push("The whistle blows, and every kettle in the country clicks on.")
+    sections.push(tables.loads(grid, peak.closed, [("MW before", before), ("At halftime", peak)]))
+  } else {
+    before = flows_after(grid, round.moves[..round.moves.size - 1], :first_half)
+    sections.push(tables.loads(grid, peak.closed, [("MW before", before), ("MW after", peak)]))
+  }
+
+  sections.push(outcome(round, attempt))
+  sections.push(diagram.draw(grid, attempt.cascade.settled, peak.closed))
+  sections.push(paragraph(story.explanation(grid, attempt, round.minutes)))
+  sections
+}
+
+fn outcome(round: Round, attempt: Attempt) -> Text {
+  if attempt.ending == :won { return "The grid holds. Tea for everyone!" }
+  events = story.chain_of_failures(round.grid, attempt.cascade)
+  "The grid fails.\n" + events.map(event => paragraph("- {event}", indent: "  ")).join("\n")
+}
