@@ -41,7 +41,7 @@ fn most_needed(grid: Grid, attempt: Attempt) -> Blame {
 fn most_missed(grid: Grid, attempt: Attempt) -> Blame? {
   var switch: Size? = none, best = attempt
   for other in grid.switches() {
-    for plan in [leaving_alone(attempt.moves, other), attempt.moves + [other]] {
+    for plan in [leaving_alone(attempt.moves, other), (copy attempt.moves) + [other]] {
       replayed = Attempt(grid, plan)
       if is_worse(grid, best, replayed) {
         switch = other

@@ -40,6 +40,11 @@ pub fn Grid.line_name(self, index: Size) -> Text {
   @places[line.from].name.first_bytes(1) + @places[line.to].name.first_bytes(1)
 }
 
+// The initials may come in either order.
+pub fn Grid.find_line(self, name: Str) -> Size? {
+  @lines_where(index => @line_name(index).bytes.sorted() == name.bytes.sorted()).first()
+}
+
 // The lines that have a switch.
 pub fn Grid.switches(self) -> List<Size> { @lines_where(index => @lines[index].switch != :fixed) }
 

@@ -37,7 +37,7 @@ fn in_play(round: Round) -> List<Text> {
   [diagram.draw(grid, now, now.closed), loads, tables.demands(grid), time_left(round)]
 }
 
-fn time_left(round: Round) -> Text {
+pub fn time_left(round: Round) -> Text {
   minutes = round.minutes - round.moves.size
   if minutes == 0 {
     return "There's no time for another switch. Type halftime, or undo."

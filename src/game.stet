@@ -1,0 +1,115 @@
+// A sitting at the game. It answers each line that the player types with the text to print.
+import ./command { Verb }
+import ./diagram
+import ./puzzle { puzzles }
+import ./round { Refusal, Round }
+import ./screen { paragraph }
+import ./story
+
+pub type GridNumber = Int where 1 <= it <= puzzles.size
+
+pub type Game { number: GridNumber, round: Round, solved: Set<Int> = Set() }
+
+pub type Reply = say(Text) | quit
+
+pub fn Game.new(number: GridNumber) -> Game { Game { number, round: new_round(number) } }
+
+fn new_round(number: GridNumber) -> Round {
+  Round(puzzles[number - 1].grid, puzzles[number - 1].minutes)
+}
+
+pub fn Game.welcome(self) -> Text { "KETTLES AT HALFTIME\n\n{instructions()}\n\n{@briefing()}" }
+
+fn instructions() -> Text { "{command.help}\n\n{diagram.legend}" }
+
+pub fn Game.respond(edit self, typed: Str) -> Reply {
+  parsed = command.parse(typed) else return :say("That isn't a command. Type help for the list.")
+  text = match parsed {
+    :switch(verb, name) => @throw_switch(verb, name)
+    :halftime => {
+      @round.blow_whistle()
+      if @round.ending == :won { @solved.add(@number) }
+      @view()
+    }
+    :undo => @undo()
+    :restart => @start(@number)
+    :look => @briefing()
+    :grids => @grid_list()
+    :grid(number) => @start(number)
+    :next => @start(@number + 1)
+    :help => instructions()
+    :quit => return :quit
+  } catch refusal {
+    @explain(refusal)
+  }
+
+  :say(text)
+}
+
+fn Game.throw_switch(edit self, verb: Verb, name: Str) -> Text {
+  line = @round.grid.find_line(name) else return "There's no such line. {@switch_list()}"
+  was_closed = @round.closed()[line]
+  if @round.ending is none and verb == (if was_closed { Verb.close } else { Verb.open }) {
+    return "{name} is {if was_closed { "closed" } else { "open" }} already."
+  }
+
+  @round.throw_switch(line)
+  "You {if was_closed { "open" } else { "close" }} {@round.grid.line_name(line)}.\n\n{@view()}"
+}
+
+fn Game.undo(edit self) -> Text {
+  step = if @round.is_after_whistle() { "the whistle" } else { "your last switch" }
+  @round.undo()
+  "The clock goes back to just before {step}.\n\n{@view()}"
+}
+
+fn Game.start(edit self, number: Int) -> Text {
+  @number = GridNumber.of(number) else return "The grids run from 1 to {puzzles.size}."
+  @round = new_round(@number)
+  @briefing()
+}
+
+fn Game.briefing(self) -> Text {
+  puzzle = puzzles[@number - 1]
+  "=== Grid {@number} of {puzzles.size}: {puzzle.title} ===\n{paragraph(puzzle.briefing)}\n\n{@view()}"
+}
+
+// The round, and what to do next if it's over.
+fn Game.view(self) -> Text {
+  shown = screen.show(@round)
+  ending = @round.ending else return shown
+  advice = if ending != :won {
+    "Type undo or restart."
+  } else if @solved.size == puzzles.size {
+    "Full time! You've solved every grid, and nobody noticed a thing."
+  } else if @number == puzzles.size {
+    "Solved! Type grids to see what's left."
+  } else {
+    "Solved! Type next for another grid."
+  }
+
+  "{shown}\n\n{advice}"
+}
+
+fn Game.grid_list(self) -> Text {
+  List
+    .filled_by(puzzles.size, index => {
+      mark = if @solved.has(index + 1) { " (solved)" } else { "" }
+      "{index + 1}. {puzzles[index].title}{mark}"
+    })
+    .join("\n")
+}
+
+fn Game.switch_list(self) -> Text {
+  grid = @round.grid
+  "The switches are on {story.listed(grid.switches().map(line => grid.line_name(line)))}."
+}
+
+fn Game.explain(self, refusal: Refusal) -> Text {
+  match refusal {
+    :round_is_over => "This round is over. Type undo, restart or next."
+    :no_switch => "That line has no switch. {@switch_list()}"
+    :out_of_time => screen.time_left(@round)
+    :nothing_to_undo => "There's nothing to undo."
+  }
+}
