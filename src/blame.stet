@@ -11,6 +11,9 @@ pub type Reason =
   | broke_the_grid(safe_after: Size?)
   // The replay either leaves it alone throughout, or throws it once more at the end.
   | changes_the_ending(replay: Attempt)
+  // The first line to trip is fine in the replay that leaves this switch alone, though that loses
+  // too.
+  | backfired(replay: Attempt)
   // No replay was any better, but the shortest win begins with it.
   | begins_a_win(move_count: Size)
 
@@ -18,7 +21,16 @@ pub type Reason =
 pub fn Blame.new(grid: Grid, attempt: Attempt, minutes: Size) -> Blame {
   match attempt.ending {
     :won => most_needed(grid, attempt)
-    :failed_in_surge => most_missed(grid, attempt) else first_of_a_win(grid, minutes)
+    :failed_in_surge => {
+      missed = most_missed(grid, attempt)
+      if missed is some(blame)
+          and blame.reason is :changes_the_ending(replay)
+          and replay.ending == :won {
+        return blame
+      }
+
+      backfire(grid, attempt) else missed else first_of_a_win(grid, minutes)
+    }
     :failed_at_switch => last_thrown(grid, attempt.moves)
   }
 }
@@ -51,6 +63,20 @@ fn most_missed(grid: Grid, attempt: Attempt) -> Blame? {
   }
 
   Blame { switch: try switch, reason: :changes_the_ending(best) }
+}
+
+// The player's latest switch that overloaded a line which was fine, and so began the failures.
+fn backfire(grid: Grid, attempt: Attempt) -> Blame? {
+  victim = attempt.peak().busiest_line(grid)
+  for switch in reverse attempt.moves {
+    replayed = Attempt(grid, leaving_alone(attempt.moves, switch))
+    is_fine = replayed.peak().closed[victim] and not replayed.peak().is_overloaded(grid, victim)
+    if replayed.ending == :failed_in_surge and is_fine {
+      return Blame { switch, reason: :backfired(replayed) }
+    }
+  }
+
+  none
 }
 
 fn first_of_a_win(grid: Grid, minutes: Size) -> Blame {

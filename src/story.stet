@@ -36,6 +36,7 @@ pub fn explanation(grid: Grid, attempt: Attempt, minutes: Size) -> Text {
   why = match blame.reason {
     :broke_the_grid(safe_after) => explain_break(grid, attempt, safe_after)
     :changes_the_ending(replay) => explain_replay(grid, attempt, blame.switch, replay, minutes)
+    :backfired(replay) => explain_backfire(grid, attempt, blame.switch, replay)
     :begins_a_win(move_count) =>
       "No one change to your plan would have helped, but {doing(grid, [], blame.switch)} "
         + "begins a win in {move_count.with_noun("move", "moves")}."
@@ -48,6 +49,13 @@ fn explain_break(grid: Grid, attempt: Attempt, safe_after: Size?) -> Text {
   what = "All was well until {doing_last(grid, attempt)} {damage(grid, attempt.cascade)}."
   other = safe_after else return what
   "{what} It would have been safe after {doing(grid, attempt.moves[..attempt.moves.size - 1], other)}."
+}
+
+fn explain_backfire(grid: Grid, attempt: Attempt, switch: Size, replay: Attempt) -> Text {
+  line = attempt.peak().busiest_line(grid)
+  "{grid.line_name(line)} would have been fine at {replay.peak().load(line)} MW, "
+    + "but {doing(grid, [], switch)} raised that to {attempt.peak().load(line)}. "
+    + "Just leaving {grid.line_name(switch)} alone wouldn't have saved the grid, though."
 }
 
 fn explain_replay(
@@ -86,9 +94,9 @@ fn explain_replay(
 
   load = attempt.peak().load(line)
   replayed_load = replay.peak().load(line)
-  if load == replayed_load { return "{supposing}, less would have gone dark. {outcome}" }
-  "{supposing}, the kettles would have put {replayed_load} MW on {grid.line_name(line)} instead of {load}, "
-    + "against its limit of {grid.lines[line].limit}. {outcome}"
+  comparison = if load == replayed_load { "just the same" } else { "instead of {load}" }
+  "{supposing}, the kettles would have put {replayed_load} MW on {grid.line_name(line)} "
+    + "{comparison}, against its limit of {grid.lines[line].limit}. {outcome}"
 }
 
 // What throwing the switch does after these moves, as in "opening AB".

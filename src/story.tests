@@ -1,3 +1,4 @@
+import ./puzzle { puzzles }
 import ./samples { triangle }
 
 test "tells each trip in turn, and who it leaves in the dark" {
@@ -46,4 +47,12 @@ test "explains a switch that was thrown too soon" {
   expect explained([0])
     == "The switch that mattered most was AB. All was well until opening AB blacked "
       + "out Bray. It would have been safe after closing BC."
+}
+
+test "explains how connecting a line overloaded one that was fine" {
+  grid = puzzles[1].grid
+  expect explanation(grid, Attempt(grid, [5]), 2)
+    == "The switch that mattered most was DE. "
+      + "BE would have been fine at 50 MW, but closing DE raised that to 66 7/33. "
+      + "Just leaving DE alone wouldn't have saved the grid, though."
 }
