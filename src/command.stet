@@ -7,6 +7,7 @@ pub type Command =
   | halftime
   | undo
   | restart
+  | hint
   | look
   | grids
   | grid(number: Int)
@@ -23,6 +24,7 @@ pub const help = """
     open AB, close AB  throw a line's switch, which takes a minute (or just AB)
     halftime           blow the whistle and switch on the kettles (or go)
     undo, restart      take back your last step, or all of them
+    hint               ask what to do next
     look               show the grid again
     grids              list the grids
     grid 3, next       play another grid
@@ -37,6 +39,7 @@ pub fn parse(typed: Str) -> Command? {
     ["halftime" | "go"] => :halftime
     ["undo"] => :undo
     ["restart"] => :restart
+    ["hint"] => :hint
     ["look"] => :look
     ["grids"] => :grids
     ["grid", number] => :grid(try number.to_int())

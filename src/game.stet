@@ -4,6 +4,7 @@ import ./diagram
 import ./puzzle { puzzles }
 import ./round { Refusal, Round }
 import ./screen { paragraph }
+import ./search { find_route }
 import ./story
 
 pub type GridNumber = Int where 1 <= it <= puzzles.size
@@ -33,6 +34,7 @@ pub fn Game.respond(edit self, typed: Str) -> Reply {
     }
     :undo => @undo()
     :restart => @start(@number)
+    :hint => @hint()
     :look => @briefing()
     :grids => @grid_list()
     :grid(number) => @start(number)
@@ -61,6 +63,20 @@ fn Game.undo(edit self) -> Text {
   step = if @round.is_after_whistle() { "the whistle" } else { "your last switch" }
   @round.undo()
   "The clock goes back to just before {step}.\n\n{@view()}"
+}
+
+fn Game.hint(self) -> Text {
+  if @round.ending == :won { return "You've solved this one. Put the kettle on." }
+  grid = @round.grid
+  route = find_route(grid, @round.moves, @round.minutes) else panic("every grid can be won")
+  undo_count = @round.moves.size - route.kept + (if @round.is_after_whistle() { 1 } else { 0 })
+  if undo_count > 0 {
+    return "You need to go back {undo_count.with_noun("step", "steps")}. Try: undo"
+  }
+
+  line = route.rest.first() else return "The grid is ready. Try: halftime"
+  verb = if @round.closed()[line] { "open" } else { "close" }
+  "You're {route.rest.size.with_noun("switch", "switches")} from a win. Try: {verb} {grid.line_name(line)}"
 }
 
 fn Game.start(edit self, number: Int) -> Text {

@@ -43,3 +43,41 @@ test "time runs out, and a restart gives it back" {
 test "only a win marks a grid as solved" {
   expect play(1, "bc, go, next, go, grids").starts_with("1. A Friendly (solved)\n2. Own Goal\n")
 }
+
+test "a hint gives the next step, forward or back" {
+  expect play(4, "hint") == "You're 2 switches from a win. Try: close EF"
+  expect play(4, "ef, ab, hint") == "The grid is ready. Try: halftime"
+  expect play(2, "de, go, hint") == "You need to go back 2 steps. Try: undo"
+}
+
+type Step = throw_switch(pick: u8) | halftime | undo
+
+test "whatever the player has done, following the hints wins" (
+  number: GridNumber,
+  steps: List<Step>,
+) {
+  var game = Game(number)
+  puzzle = puzzles[number - 1]
+  switches = puzzle.grid.switches()
+  for step in steps {
+    _ = game.respond(match step {
+      :throw_switch(pick) => puzzle.grid.line_name(switches[Int(pick) % switches.size])
+      :halftime => "halftime"
+      :undo => "undo"
+    })
+  }
+
+  // At worst, the hints take back the whistle and every move, and then make as many again.
+  for _ in 0..2 * (puzzle.minutes + 1) {
+    hint = game.hint()
+    _ = game.respond(hint.cut_text("Try: ").1 else break)
+  }
+
+  expect game.round.ending == :won and game.solved.has(number)
+}
+
+test "any line gets a reply that's safe to print" (typed: Text) {
+  var game = Game(1)
+  :say(reply) = game.respond(each("", "open ", "close ", "grid ") + typed) else return
+  expect reply.bytes.all(byte => byte is ' '..='~' | '\n')
+}
