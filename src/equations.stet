@@ -84,6 +84,8 @@ fn eliminate(row: [Int], pivot: [Int]) -> List<Int> {
   }
 
   last = row.size - 1
+  if row[last] == 0 { return copy row[..last] }  // Most of a grid's rows take this shortcut.
+
   difference = List.filled_by(last, i => pivot[last] * row[i] - row[last] * pivot[i])
   divisor = common_divisor(difference)
   reduced = difference.map(factor => factor / divisor)

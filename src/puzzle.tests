@@ -1,4 +1,6 @@
 import ./attempt { Attempt, flows_after, is_safe_after }
+import ./cascade { Cascade }
+import ./grid { Period }
 import ./search { find_route }
 
 test "every grid starts safe, fails if it's left alone, and can be won in time" {
@@ -37,5 +39,21 @@ test "places are lettered in order, and no two lines share a name" {
     for index, named in grid.places { expect named.name[0] - 'A' == index }
     expect grid.lines.all(joined => joined.from < joined.to)
     expect Set.of(grid.lines.map(joined => (joined.from, joined.to))).size == grid.lines.size
+  }
+}
+
+// This covers every flow that a game, a hint or a replay can ask for, so none of them overflows.
+test "every setting of every grid's switches can be played out" {
+  for puzzle in puzzles {
+    grid = puzzle.grid
+    var plans: List<List<Size>> = [[]]
+    for switch in grid.switches() { plans += plans.map(plan => (copy plan) + [switch]) }
+    for plan in plans {
+      for period in Period.all {
+        cascade = Cascade(grid, grid.closed_after(plan), period)
+        is_quiet = cascade.trips.is_empty() and cascade.shortfall(grid) == 0
+        expect is_quiet == is_safe_after(grid, plan, period)
+      }
+    }
   }
 }
