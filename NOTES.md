@@ -7,8 +7,14 @@
   and each grid allows a few moves, of one minute each, before halftime.
 - **Which line fails first?** The one that is furthest over its limit, in proportion. Lines that tie
   trip together. Power then divides again, which may save or doom the others.
-- **What does "mattered most" mean?** The switch that would have changed the ending most, had the
-  player alone treated it differently.
+- **What does "mattered most" mean?** The game replays the round with one switch left alone, or
+  thrown once more at the end.
+  - After a win, it's the player's switch that would have been missed most.
+  - After a failure before halftime, it's the switch that caused it.
+  - After a failure in the surge, it's the first of these that exists: a switch whose replay wins;
+    a player's switch without which the first line to trip would have been fine; the switch whose
+    replay helps most; the first switch of a shortest win.
+  - Replays are ranked by how they end, then by the megawatts that go dark, then by peak strain.
 
 ## Rules that must always hold
 1. No power appears or vanishes: what enters each place is exactly what leaves it or is used there.
@@ -22,3 +28,10 @@
 
 ## Other rules
 - A line that is exactly at its limit holds.
+- Any trip loses the round, even if every town stays lit.
+- Halftime comes only when the player asks for it, even if no minutes are left.
+- Only a grid with no moves made shows a forecast of its halftime loads.
+- A refused command costs no time. Undo and hints are free. After halftime, the first undo takes
+  back just the whistle.
+- Percentages on the map are rounded up, so a line shows more than 100% exactly when it's overloaded.
+- Any grid can be played at any time. Nothing is saved between runs.

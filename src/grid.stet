@@ -61,3 +61,14 @@ pub fn Grid.closed_after(self, moves: [Size]) -> List<Bool> {
     (@lines[index].switch != :open) == is_as_it_began
   })
 }
+
+pub proof fn a_move_throws_just_its_own_switch(grid: Grid, moves: [Size], index: Size) {
+  require index < grid.lines.size
+
+  claim grid.closed_after(moves)[index]
+    == if moves.last() is some(last) {
+      grid.closed_after(moves[..moves.size - 1])[index] != (last == index)
+    } else {
+      grid.lines[index].switch != :open
+    }
+}
