@@ -6,7 +6,7 @@ import ./game { Game, GridNumber }
 
 // Kettles at Halftime: ready a small power grid for a surge.
 data Options {
-  grid: GridNumber = 1,  // the grid to begin with
+  grid: GridNumber = 1,  // the number of the grid to begin with, from 1 to 8
 }
 
 Options is cli.Cli { grid as "GRID" }

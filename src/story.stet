@@ -83,6 +83,13 @@ fn explain_replay(
     return "{supposing}, {doing_last(grid, replay)} would have {damage(grid, replay.cascade)}."
   }
 
+  lost = attempt.cascade.shortfall(grid)
+  replayed_lost = replay.cascade.shortfall(grid)
+  if replay.ending != :won and replayed_lost < lost {
+    return "{supposing}, the towns would have lost {replayed_lost} MW instead of {lost}, "
+      + "though the surge would still have {damage(grid, replay.cascade)}."
+  }
+
   // The line to watch is the first to trip in the worse of the two.
   worse = if attempt.ending == :won { replay } else { attempt }
   line = worse.peak().busiest_line(grid)

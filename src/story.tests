@@ -56,3 +56,10 @@ test "explains how connecting a line overloaded one that was fine" {
       + "BE would have been fine at 50 MW, but closing DE raised that to 66 7/33. "
       + "Just leaving DE alone wouldn't have saved the grid, though."
 }
+
+test "a switch that would only have shrunk the blackout is explained by that" {
+  grid = puzzles[4].grid
+  expect explanation(grid, Attempt(grid, []), 4).contains(
+    "Had you opened DE just before halftime, the towns would have lost 100 MW instead of 145, though"
+  )
+}
