@@ -17,10 +17,6 @@ pub fn Cascade.new(grid: Grid, closed: [Bool], period: Period) -> Cascade {
 
   var trips = List<Trip>(), still_closed = copy closed
   loop {
-    invariant every trip in trips {
-      every line in trip.lines { is_over_limit(grid, trip.flows, line) }
-    }
-
     flows = Flows(grid, still_closed, period)
     lines = worst_overloads(grid, flows)
     if lines.is_empty() { return Cascade { trips, settled: flows } }

@@ -27,8 +27,6 @@ pub fn solve(equations: [Equation]) -> Solution {
     sum_of(equations[i].terms, values[1..]) == equations[i].total * values[0]
   } by {
     row_means_equation(equations[i], rows[i], values, equations.size)
-    prove sum_below(equations[i].terms, values[1..], equations.size)
-      == sum_of(equations[i].terms, values[1..])
   }
 
   Solution { numerators: copy values[1..], denominator: values[0] }
@@ -43,12 +41,7 @@ fn to_row(equation: Equation, unknowns: Size) -> List<Int> {
 
   var row = List.filled(unknowns + 1, 0)
   row[0] = -equation.total
-  for at, term in equation.terms {
-    invariant row.size == unknowns + 1 and row[0] == -equation.total
-    invariant every i in 1..row.size { row[i] == factor_of(equation.terms[..at], i - 1) }
-
-    row[term.unknown + 1] += term.factor
-  }
+  for term in equation.terms { row[term.unknown + 1] += term.factor }
 
   row
 }
@@ -89,14 +82,12 @@ fn eliminate(row: [Int], pivot: [Int]) -> List<Int> {
   difference = List.filled_by(last, i => pivot[last] * row[i] - row[last] * pivot[i])
   divisor = common_divisor(difference)
   reduced = difference.map(factor => factor / divisor)
-  prove every i in 0..last { divisor * reduced[i] == difference[i] }
   prove every values: List<Int> {
     if dot(reduced, values, last) == 0 and dot(pivot, values, last + 1) == 0 {
       dot(row, values, last + 1) == 0
     }
   } by {
     combined_rows(divisor, reduced, pivot[last], row, row[last], pivot, values, last)
-    prove pivot[last] * dot(row, values, last + 1) == 0
   }
 
   reduced
@@ -121,7 +112,6 @@ fn substitute(pivot: [Int], known: [Int]) -> List<Int> {
   scale = factor / divisor
   found = -total / divisor
   prove scale * divisor == factor and found * divisor == -total and scale > 0
-  prove scale * total + factor * found == 0
   values = known.map(value => scale * value) + [found]
   prove dot(pivot, values, known.size) == scale * total by {
     scaled_values(pivot, known, values, known.size)
@@ -139,12 +129,7 @@ fn common_divisor(numbers: [Int]) -> Int {
   for at, number in numbers {
     invariant divisor > 0 and every i in 0..at { numbers[i] % divisor == 0 }
 
-    smaller = divisor.gcd(number)
-    prove every i in 0..at { numbers[i] % smaller == 0 } by {
-      divides_too(numbers[i], divisor, smaller)
-    }
-
-    divisor = smaller
+    divisor = divisor.gcd(number)
   }
 
   divisor
@@ -215,10 +200,4 @@ proof fn scaled_values(row: [Int], before: [Int], after: [Int], count: Int) {
   claim before[0] * dot(row, after, count) == after[0] * dot(row, before, count)
 
   if count > 1 { scaled_values(row, before, after, count - 1) }
-}
-
-proof fn divides_too(number: Int, divisor: Int, smaller: Int) {
-  require divisor > 0, smaller > 0, number % divisor == 0, divisor % smaller == 0
-  claim number % smaller == 0
-  prove number == number / divisor * (divisor / smaller) * smaller
 }

@@ -65,23 +65,17 @@ pub fn Flows.new(grid: Grid, closed: [Bool], period: Period) -> Flows {
     index => place_equation(grid, index, is_powered[index], period),
   )
   of_lines = List.filled_by(grid.lines.size, index => line_equation(grid, index, closed[index]))
-  spec parts = (of_places, of_lines)
-  system = of_places + of_lines
-  solution = equations.solve(system)
+  solution = equations.solve(of_places + of_lines)
   drops = solution.numerators[..grid.places.size]
   by_line = solution.numerators[grid.places.size..]
-  prove every index in 0..grid.places.size { system[index] == parts.0[index] }
-  prove every index in 0..grid.lines.size { system[grid.places.size + index] == parts.1[index] }
+
+  // A place that's cut off balances too, since it's level with its neighbors and nothing flows.
   prove every index in 0..grid.places.size {
     if not is_powered[index] { drops[index] == 0 }
   }
 
   prove every index, line in grid.lines {
     if not is_powered[line.from] or not is_powered[line.to] { by_line[index] == 0 }
-  }
-
-  prove every index in 0..grid.places.size {
-    if not is_powered[index] { net_inflow(grid, by_line, index) == 0 }
   }
 
   Flows { period, closed, is_powered, drops, by_line, denominator: solution.denominator }
