@@ -50,6 +50,42 @@ test "a hint gives the next step, forward or back" {
   expect play(2, "de, go, hint") == "You need to go back 2 steps. Try: undo"
 }
 
+// The explanation that ends a game, on one line.
+fn explained(number: GridNumber, commands: Str) -> Text {
+  reply = play(number, commands)
+  paragraphs = reply.split_text("\n\n").list()
+  paragraphs[paragraphs.size - 2].replace("\n", " ")
+}
+
+test "a line that would have tripped later in the chain isn't called fine" {
+  expect play(3, "halftime")
+    .contains("BC jumps from 26 1/4 to 45 MW, over its limit of 35, and trips.")
+  expect explained(3, "open BD, halftime")
+    == "The switch that mattered most was BD. Had you left BD closed, the kettles would "
+      + "have put 26 1/4 MW on BC instead of 45, against its limit of 35. The surge "
+      + "would still have tripped BD and BC, and blacked out Corby and Diss."
+}
+
+test "a hinted move isn't blamed for a line that was doomed anyway" {
+  expect explained(6, "close GH, open DH, halftime")
+    == "The switch that mattered most was FG. Had you opened FG just before halftime, "
+      + "the kettles would have put 8 MW on BF instead of 21 13/47, against its limit of "
+      + "15. The surge would still have tripped AE, BF and EF, and blacked out Eton."
+  expect explained(7, "close BE, close AD, halftime")
+    == "The switch that mattered most was DG. Had you opened DG just before halftime, "
+      + "the towns would have lost 60 MW instead of 115, though the surge would still "
+      + "have tripped AB, BE and EF, and blacked out Bury, Chard and Filey."
+}
+
+test "a line that would have outlasted the chain is called fine" {
+  expect explained(3, "close AD, halftime")
+    == "The switch that mattered most was AD. AB would have been fine at 25 MW, but closing AD "
+      + "raised that to 35. Just leaving AD alone wouldn't have saved the grid, though."
+  expect explained(4, "open BC, open BE, halftime")
+    == "The switch that mattered most was BE. AD would have been fine at 22 1/2 MW, but opening BE "
+      + "raised that to 30. Just leaving BE alone wouldn't have saved the grid, though."
+}
+
 type Step = throw_switch(pick: u8) | halftime | undo
 
 test "whatever the player has done, following the hints wins" (
