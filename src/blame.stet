@@ -1,5 +1,6 @@
 // Finds the switch that mattered most, by replaying an attempt with one switch treated differently.
 import ./attempt { Attempt, is_safe_after }
+import ./cascade { is_closed_throughout }
 import ./fraction { Fraction }
 import ./grid { Grid }
 import ./search { find_route }
@@ -19,6 +20,12 @@ pub type Reason =
 
 // The grid must need a change, and be winnable within `minutes` moves.
 pub fn Blame.new(grid: Grid, attempt: Attempt, minutes: Size) -> Blame {
+  // A line that would have been fine is closed, and never trips, if the switch is left alone.
+  claim if result.reason is :backfired(replay) {
+    replay == Attempt(grid, leaving_alone(attempt.moves, result.switch))
+      and is_closed_throughout(replay.cascade, attempt.peak().busiest_line(grid))
+  }
+
   match attempt.ending {
     :won => most_needed(grid, attempt)
     :failed_in_surge => {

@@ -7,6 +7,12 @@ pub data Trip { lines: List<Size>, flows: Flows }
 
 pub data Cascade { trips: List<Trip>, settled: Flows }
 
+// The line is closed as the chain begins, and never trips.
+pub spec fn is_closed_throughout(cascade: Cascade, line: Size) -> Bool {
+  first = if cascade.trips.first() is some(trip) { trip.flows } else { cascade.settled }
+  first.closed.get(line) == true and every trip in cascade.trips { not trip.lines.has(line) }
+}
+
 // Trips the worst line, lets the power divide again, and repeats until every line holds.
 pub fn Cascade.new(grid: Grid, closed: [Bool], period: Period) -> Cascade {
   claim every trip in result.trips {

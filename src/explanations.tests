@@ -1,0 +1,157 @@
+// Reads each explanation as a player would, plays out what it supposes, and expects what it says.
+import ./attempt { Attempt, is_safe_after }
+import ./game { GridNumber }
+import ./grid { Grid }
+import ./puzzle { Puzzle, puzzles }
+import ./search { find_route }
+import ./story { explanation }
+
+// What the text has in place of each _ in the pattern, or none if it doesn't fit.
+fn blanks(text: Str, pattern: Str) -> List<Text>? {
+  parts = pattern.split('_').list()
+  var rest = try text.strip_prefix(parts[0]), found = List<Text>()
+  for part in parts[1..] {
+    if part.is_empty() { return found + [rest] }
+    (blank, after) = rest.cut_text(part)
+    found.push(blank)
+    rest = try after
+  }
+
+  if rest.is_empty() { found } else { none }
+}
+
+fn line_named(grid: Grid, name: Str) -> Size {
+  grid.find_line(name) else panic("an explanation names a line that isn't there")
+}
+
+// Plays the moves and then one more, such as "opening AB", which mustn't be open already.
+fn play_on(grid: Grid, moves: [Size], action: Str) -> Attempt {
+  switch = line_named(grid, action.last_bytes(2))
+  expect action.starts_with(if grid.closed_after(moves)[switch] { "open" } else { "clos" })
+  Attempt(grid, moves + [switch])
+}
+
+fn play_without(grid: Grid, moves: [Size], switch: Size) -> Attempt {
+  Attempt(grid, moves.filter(move => move != switch))
+}
+
+// The words, such as "tripped AB and blacked out Bray", name all of the damage and no more.
+fn expect_damage(grid: Grid, played: Attempt, told: Str) {
+  tripped = played.cascade.trips.flat_map(trip => trip.lines).map(line => grid.line_name(line))
+  dark = played.cascade.settled.dark_towns(grid).map(town => town.name)
+  named = told.words().filter(word => word[0] is 'A'..='Z').map(word => word.replace(",", ""))
+  expect named == tripped + dark
+}
+
+// The last move was this action, and broke the grid.
+fn expect_break(grid: Grid, played: Attempt, action: Str, damage: Str) {
+  expect played.ending == :failed_at_switch
+  expect play_on(grid, played.moves[..played.moves.size - 1], action).moves == played.moves
+  expect_damage(grid, played, damage)
+}
+
+// Checks what follows "Had you ...,".
+fn expect_replay(grid: Grid, played: Attempt, replay: Attempt, told: Str) {
+  blackout = "the towns would have lost _ MW instead of _, though the surge would still have _."
+  loads = "the kettles would have put _ MW on _ _, against its limit of _. _"
+  if blanks(told, blackout) is some([replayed_lost, lost, damage]) {
+    expect replay.ending == :failed_in_surge
+    expect replayed_lost == "{replay.cascade.shortfall(grid)}"
+    expect lost == "{played.cascade.shortfall(grid)}"
+    expect_damage(grid, replay, damage)
+  } else if blanks(told, loads) is some([replayed_load, name, comparison, limit, outcome]) {
+    line = line_named(grid, name)
+    load = "{played.peak().load(line)}"
+    expect replayed_load == "{replay.peak().load(line)}" and limit == "{grid.lines[line].limit}"
+    expect comparison == if load == replayed_load { "just the same" } else { "instead of {load}" }
+    if blanks(outcome, "The surge would _have _.") is some([_, damage]) {
+      expect replay.ending == :failed_in_surge
+      expect_damage(grid, replay, damage)
+    } else {
+      expect outcome == "The grid would have held." and replay.ending == :won
+    }
+  } else if blanks(told, "_ would have _.") is some([action, damage]) {
+    expect_break(grid, replay, action, damage)
+  } else {
+    panic("this test can't play out a replay that's worded like that")
+  }
+}
+
+fn expect_true_explanation(puzzle: Puzzle, played: Attempt) {
+  grid = puzzle.grid
+  moves = played.moves
+  whole = explanation(grid, played, puzzle.minutes)
+  told = whole.cut_text(". ").1 else panic("an explanation gives no reason")
+  backfire = "_ would have been fine at _ MW, but _ raised that to _. "
+    + "Just leaving _ alone wouldn't have saved the grid, though."
+  if blanks(told, backfire) is some([name, replayed_load, _, load, switch]) {
+    line = line_named(grid, name)
+    replay = play_without(grid, moves, line_named(grid, switch))
+    expect replay.ending == :failed_in_surge
+    expect replay.peak().closed[line] and not replay.peak().is_overloaded(grid, line)
+    expect replay.cascade.trips.all(trip => not trip.lines.has(line))
+    expect replayed_load == "{replay.peak().load(line)}" and load == "{played.peak().load(line)}"
+  } else if blanks(told, "Had you left _ _, _") is some([name, setting, rest]) {
+    switch = line_named(grid, name)
+    expect setting == grid.lines[switch].switch.name
+    expect_replay(grid, played, play_without(grid, moves, switch), rest)
+  } else if blanks(told, "Had you _ _ _, _") is some([verb, name, timing, rest]) {
+    expect (timing == "just before halftime") == (moves.size < puzzle.minutes)
+    expect_replay(grid, played, play_on(grid, moves, "{verb} {name}"), rest)
+  } else if blanks(told, "All was well until _ _ _._") is some([verb, name, damage, advice]) {
+    expect_break(grid, played, "{verb} {name}", damage)
+    if blanks(advice, " It would have been safe after _.") is some([action]) {
+      prepared = play_on(grid, moves[..moves.size - 1], action)
+      expect play_on(grid, prepared.moves, "{verb} {name}").ending != :failed_at_switch
+    } else {
+      expect advice == ""
+    }
+  } else if blanks(told, "_, but _ begins a win in _ _.") is some([_, action, count, _]) {
+    move_count = count.to_int() else panic("a win's length isn't a number")
+    expect can_win(grid, play_on(grid, [], action).moves, move_count)
+  } else {
+    panic("this test can't play out an explanation that's worded like that")
+  }
+}
+
+fn can_win(grid: Grid, moves: [Size], move_count: Size) -> Bool {
+  find_route(grid, moves, move_count) is some(route)
+    and route.kept == moves.size
+    and route.kept + route.rest.size == move_count
+}
+
+// Of the safe plans that differ only in their order, this follows just one.
+fn explore(puzzle: Puzzle, moves: [Size], edit seen: Set<List<Size>>) {
+  is_safe = is_safe_after(puzzle.grid, moves, :first_half)
+  if is_safe and not seen.add(moves.sorted()) { return }
+  expect_true_explanation(puzzle, Attempt(puzzle.grid, moves))
+  if not is_safe or moves.size == puzzle.minutes { return }
+  for switch in puzzle.grid.switches() { explore(puzzle, moves + [switch], edit seen) }
+}
+
+test "in every position, what an explanation supposes plays out as it says" {
+  set_time_limit(120s)
+  for puzzle in puzzles {
+    var seen = Set<List<Size>>()
+    explore(puzzle, [], edit seen)
+  }
+}
+
+test "an explanation is true whatever the order of the moves" (
+  number: GridNumber,
+  picks: [u8; 12],
+) {
+  set_time_limit(120s)
+  puzzle = puzzles[number - 1]
+  switches = puzzle.grid.switches()
+  var moves = List<Size>()
+  for pick in picks {
+    played = Attempt(puzzle.grid, (copy moves) + [switches[Int(pick) % switches.size]])
+    expect_true_explanation(puzzle, played)
+
+    // The player takes back a move that broke the grid, or that used the last minute.
+    if played.ending != :failed_at_switch and played.moves.size < puzzle.minutes {
+      moves = played.moves
+    }
+  }
+}
