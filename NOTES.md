@@ -15,6 +15,11 @@
     a player's switch without which the first line to trip would have been fine; the switch whose
     replay helps most; the first switch of a shortest win.
   - Replays are ranked by how they end, then by the megawatts that go dark, then by peak strain.
+- **Is a line "fine" if it's over its limit, but another trips first and saves it?** No. To have
+  been fine, it must also be within its limit as the kettles go on, which is the load that's quoted.
+- **Should "It would have been safe after closing BC" say when there was no minute to spare?** It
+  doesn't. It's true of the grid, but if the last minute's move broke the grid, there's no time to
+  put another move before it.
 
 ## Rules that must always hold
 1. No power appears or vanishes: what enters each place is exactly what leaves it or is used there.
@@ -23,8 +28,10 @@
    during the surge.
 4. A line trips only if it's over its limit, and a chain of failures goes on until no line is.
 5. Every grid starts out safe, fails at halftime if I do nothing, and can be won in the time given.
-6. What I'm told is true: hints lead to a win, and an explanation says what would really have
-   happened.
+6. What I'm told is true: hints lead to a win, and if I play out what an explanation supposes, what
+   happens is what it told me would happen.
+7. A line that I'm told would have been fine is closed in that replay and never trips, right to the
+   end of the chain of failures.
 
 ## Other rules
 - A line that is exactly at its limit holds.

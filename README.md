@@ -20,7 +20,9 @@ These hold for any grid, whenever the calculation finishes.
   the exact solver in src/equations.stet).
 - Power divides among the closed lines by resistance, and an open line carries none.
 - Only a line that's over its limit is reported to trip, and none is over when a chain of failures
-  ends (src/cascade.stet).
+  ends. A chain opens just the lines that it reports (src/cascade.stet).
+- When a switch is blamed for a line that would have been fine, that line is closed and never trips
+  in the replay that leaves the switch alone (src/blame.stet). Putting that in words is only tested.
 - A plan is judged a win exactly when every town is supplied within line limits after each switch
   and during the surge (src/attempt.stet).
 - A round's ending is always that verdict on its moves, even after an undo. The moves fit in the
@@ -29,6 +31,8 @@ These hold for any grid, whenever the calculation finishes.
 ## What's only tested
 - Each of the eight grids starts safe, fails if it's left alone, and can be won in time. The
   calculation finishes, with no overflow, for every setting of their switches.
-- Which line trips first, and that a chain opens just the lines that it reports.
+- Which line trips first.
+- On the eight grids, playing out what an explanation supposes gives the loads, trips and blackouts
+  that it names, if there's time for the moves (src/explanations.tests).
 - Hints lead to a win, and the search agrees with trying every plan on small grids.
 - The choice of the switch that mattered most, the reading of commands, and all that's printed.

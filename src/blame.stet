@@ -77,7 +77,8 @@ fn backfire(grid: Grid, attempt: Attempt) -> Blame? {
   victim = attempt.peak().busiest_line(grid)
   for switch in reverse attempt.moves {
     replayed = Attempt(grid, leaving_alone(attempt.moves, switch))
-    is_fine = replayed.peak().closed[victim] and not replayed.peak().is_overloaded(grid, victim)
+    survives = replayed.cascade.settled.closed[victim]
+    is_fine = survives and not replayed.peak().is_overloaded(grid, victim)
     if replayed.ending == :failed_in_surge and is_fine {
       return Blame { switch, reason: :backfired(replayed) }
     }

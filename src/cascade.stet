@@ -21,13 +21,31 @@ pub fn Cascade.new(grid: Grid, closed: [Bool], period: Period) -> Cascade {
 
   claim every line in 0..grid.lines.size { not is_over_limit(grid, result.settled, line) }
 
+  // A chain opens just the lines that it reports.
+  claim every line in 0..grid.lines.size {
+    result.settled.closed[line] == is_closed_throughout(result, line)
+  }
+
   var trips = List<Trip>(), still_closed = copy closed
   loop {
+    invariant still_closed.size == closed.size
+    invariant if trips.first() is some(first) { first.flows.closed == closed }
+    invariant every line in 0..closed.size {
+      still_closed[line] == (closed[line] and every trip in trips { not trip.lines.has(line) })
+    }
+
     flows = Flows(grid, still_closed, period)
     lines = worst_overloads(grid, flows)
     if lines.is_empty() { return Cascade { trips, settled: flows } }
 
-    for line in lines { still_closed[line] = false }
+    for at, line in lines {
+      invariant every other in 0..closed.size {
+        still_closed[other] == (flows.closed[other] and not lines[..at].has(other))
+      }
+
+      still_closed[line] = false
+    }
+
     trips.push(Trip { lines, flows })
   }
 }

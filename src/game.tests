@@ -86,6 +86,12 @@ test "a line that would have outlasted the chain is called fine" {
       + "raised that to 30. Just leaving BE alone wouldn't have saved the grid, though."
 }
 
+test "a line that would have been overloaded isn't called fine, even if another trip saved it" {
+  left_alone = play(5, "halftime")
+  expect left_alone.contains("31 9/28 !") and not left_alone.contains("\n- FG")
+  expect explained(5, "open DE, halftime").starts_with("The switch that mattered most was BE. Had")
+}
+
 type Step = throw_switch(pick: u8) | halftime | undo
 
 test "whatever the player has done, following the hints wins" (
