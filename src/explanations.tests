@@ -84,7 +84,8 @@ fn expect_true_explanation(puzzle: Puzzle, played: Attempt) {
   told = whole.cut_text(". ").1 else panic("an explanation gives no reason")
   backfire = "_ would have been fine at _ MW, but _ raised that to _. "
     + "Just leaving _ alone wouldn't have saved the grid, though."
-  no_help = "_ would have helped, but _ begins a win in _ _."
+  no_help = "Neither leaving one switch alone nor throwing one more at the end "
+    + "would have helped, but _ begins a win in _ _."
   if blanks(told, backfire) is some([name, replayed_load, _, load, switch]) {
     line = line_named(grid, name)
     replay = play_without(grid, moves, line_named(grid, switch))
@@ -107,9 +108,10 @@ fn expect_true_explanation(puzzle: Puzzle, played: Attempt) {
     } else {
       expect advice == ""
     }
-  } else if blanks(told, no_help) is some([changes, action, count, _]) {
-    for plan in plans_meant(grid, moves, changes) {
-      expect not is_better(grid, Attempt(grid, plan), played)
+  } else if blanks(told, no_help) is some([action, count, _]) {
+    for switch in grid.switches() {
+      expect not is_better(grid, play_without(grid, moves, switch), played)
+      expect not is_better(grid, Attempt(grid, (copy moves) + [switch]), played)
     }
 
     move_count = count.to_int() else panic("a win's length isn't a number")
@@ -117,22 +119,6 @@ fn expect_true_explanation(puzzle: Puzzle, played: Attempt) {
   } else {
     panic("this test can't play out an explanation that's worded like that")
   }
-}
-
-// Every plan that these words rule out.
-fn plans_meant(grid: Grid, moves: [Size], changes: Str) -> List<List<Size>> {
-  var plans = List<List<Size>>()
-  for switch in grid.switches() {
-    plans.push(moves.filter(move => move != switch))
-    plans.push((copy moves) + [switch])
-    if changes == "No one change to your plan" {
-      for at in 0..moves.size { plans.push(moves[..at] + [switch] + moves[at + 1..]) }
-    } else {
-      expect changes == "Neither leaving one switch alone nor throwing one more at the end"
-    }
-  }
-
-  plans
 }
 
 // By how they end, then by the megawatts that go dark, then by peak strain.

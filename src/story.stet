@@ -38,7 +38,8 @@ pub fn explanation(grid: Grid, attempt: Attempt, minutes: Size) -> Text {
     :changes_the_ending(replay) => explain_replay(grid, attempt, blame.switch, replay, minutes)
     :backfired(replay) => explain_backfire(grid, attempt, blame.switch, replay)
     :begins_a_win(move_count) =>
-      "No one change to your plan would have helped, but {doing(grid, [], blame.switch)} "
+      "Neither leaving one switch alone nor throwing one more at the end would have helped, "
+        + "but {doing(grid, [], blame.switch)} "
         + "begins a win in {move_count.with_noun("move", "moves")}."
   }
 
