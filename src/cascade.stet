@@ -28,7 +28,6 @@ pub fn Cascade.new(grid: Grid, closed: [Bool], period: Period) -> Cascade {
 
   var trips = List<Trip>(), still_closed = copy closed
   loop {
-    invariant still_closed.size == closed.size
     invariant if trips.first() is some(first) { first.flows.closed == closed }
     invariant every line in 0..closed.size {
       still_closed[line] == (closed[line] and every trip in trips { not trip.lines.has(line) })
