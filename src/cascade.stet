@@ -7,14 +7,37 @@ pub data Trip { lines: List<Size>, flows: Flows }
 
 pub data Cascade { trips: List<Trip>, settled: Flows }
 
+// The flows at a step of the chain. Step 0 is before anything has tripped.
+pub spec fn flows_at(cascade: Cascade, step: Int) -> Flows {
+  if 0 <= step < cascade.trips.size { cascade.trips[step].flows } else { cascade.settled }
+}
+
 // The line is closed as the chain begins, and never trips.
 pub spec fn is_closed_throughout(cascade: Cascade, line: Size) -> Bool {
-  first = if cascade.trips.first() is some(trip) { trip.flows } else { cascade.settled }
-  first.closed.get(line) == true and every trip in cascade.trips { not trip.lines.has(line) }
+  flows_at(cascade, 0).closed.get(line) == true
+    and every trip in cascade.trips { not trip.lines.has(line) }
+}
+
+// These are the lines that were closed before the trip, less those that it opened.
+spec fn is_left_by(closed: [Bool], trip: Trip) -> Bool {
+  closed.size == trip.flows.closed.size and every line in 0..closed.size {
+    closed[line] == (trip.flows.closed[line] and not trip.lines.has(line))
+  }
 }
 
 // Trips the worst line, lets the power divide again, and repeats until every line holds.
 pub fn Cascade.new(grid: Grid, closed: [Bool], period: Period) -> Cascade {
+  require closed.size == grid.lines.size
+
+  // It begins with the switches as they were given, and each trip opens just its own lines.
+  claim flows_at(result, 0) == Flows(grid, closed, period)
+  claim every step, trip in result.trips { is_left_by(flows_at(result, step + 1).closed, trip) }
+
+  // At each step, this period's power divides among the lines that are still closed.
+  claim every trip in result.trips { trip.flows == Flows(grid, trip.flows.closed, period) }
+  claim result.settled == Flows(grid, result.settled.closed, period)
+
+  // A line trips only if it's over its limit, and the chain goes on until none is.
   claim every trip in result.trips {
     every line in trip.lines { is_over_limit(grid, trip.flows, line) }
   }
@@ -28,7 +51,15 @@ pub fn Cascade.new(grid: Grid, closed: [Bool], period: Period) -> Cascade {
 
   var trips = List<Trip>(), still_closed = copy closed
   loop {
-    invariant if trips.first() is some(first) { first.flows.closed == closed }
+    invariant if trips.first() is some(first) {
+      first.flows.closed == closed
+    } else {
+      still_closed == closed
+    }
+
+    invariant every trip in trips { trip.flows == Flows(grid, trip.flows.closed, period) }
+    invariant every step in 1..trips.size { is_left_by(trips[step].flows.closed, trips[step - 1]) }
+    invariant if trips.last() is some(last) { is_left_by(still_closed, last) }
     invariant every line in 0..closed.size {
       still_closed[line] == (closed[line] and every trip in trips { not trip.lines.has(line) })
     }
@@ -73,6 +104,7 @@ fn worst_overloads(grid: Grid, flows: Flows) -> List<Size> {
 // The flows once this many of the trips have happened.
 pub fn Cascade.after(self, trip_count: Size) -> read Flows {
   require trip_count <= @trips.size
+  claim result == flows_at(self, trip_count)
 
   if trip_count < @trips.size { @trips[trip_count].flows } else { @settled }
 }

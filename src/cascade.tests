@@ -18,6 +18,14 @@ test "the worst line in proportion goes first, which can save another" {
 
 test "lines that tie trip together" { expect surge_with([13, 25, 3]) == ([[0, 2]], 40) }
 
+test "a chain in the first half never feels the kettles" {
+  var grid = triangle()
+  grid.lines[2].limit = 3
+  cascade = Cascade(grid, [true, true, true], :first_half)
+  expect cascade.trips.map(trip => trip.lines) == [[2]]
+  expect "{cascade.after(0).load(0)}, {cascade.after(1).load(0)}" == "16 1/4, 20"
+}
+
 test "a chain ends, having opened just the lines that it reports" (seed: u32) {
   grid = random_grid(seed)
   closed = grid.closed_after([])
