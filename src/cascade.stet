@@ -1,5 +1,5 @@
 // Plays out a chain of failures.
-import ./flows { Flows, is_over_limit }
+import ./flows { Flows, has_more_strain, is_over_limit }
 import ./grid { Grid, Period }
 
 // Lines that tripped together, and the flows that made them.
@@ -25,6 +25,12 @@ spec fn is_left_by(closed: [Bool], trip: Trip) -> Bool {
   }
 }
 
+// The line is over its limit, and no line is further over, in proportion.
+spec fn is_worst_overload(grid: Grid, flows: Flows, line: Int) -> Bool {
+  is_over_limit(grid, flows, line)
+    and every other in 0..grid.lines.size { not has_more_strain(grid, flows, other, line) }
+}
+
 // Trips the worst line, lets the power divide again, and repeats until every line holds.
 pub fn Cascade.new(grid: Grid, closed: [Bool], period: Period) -> Cascade {
   require closed.size == grid.lines.size
@@ -43,6 +49,13 @@ pub fn Cascade.new(grid: Grid, closed: [Bool], period: Period) -> Cascade {
   }
 
   claim every line in 0..grid.lines.size { not is_over_limit(grid, result.settled, line) }
+
+  // The worst line goes first, along with any that tie with it.
+  claim every trip in result.trips {
+    not trip.lines.is_empty() and every line in 0..grid.lines.size {
+      trip.lines.has(line) == is_worst_overload(grid, trip.flows, line)
+    }
+  }
 
   // A chain opens just the lines that it reports.
   claim every line in 0..grid.lines.size {
@@ -87,12 +100,26 @@ fn worst_overloads(grid: Grid, flows: Flows) -> List<Size> {
     if is_over_limit(grid, flows, line) { not result.is_empty() }
   }
 
+  claim every line in 0..grid.lines.size {
+    result.has(line) == is_worst_overload(grid, flows, line)
+  }
+
   var worst = List<Size>()
   for line in 0..grid.lines.size {
+    invariant every other in worst { other < line and is_over_limit(grid, flows, other) }
+    invariant if worst.first() is some(rival) {
+      every other in 0..line {
+        not has_more_strain(grid, flows, other, rival)
+          and worst.has(other) == not has_more_strain(grid, flows, rival, other)
+      }
+    } else {
+      every other in 0..line { not is_over_limit(grid, flows, other) }
+    }
+
     if not flows.is_overloaded(grid, line) { continue }
     if worst.first() is some(rival) {
-      if flows.strain(grid, rival).is_above(flows.strain(grid, line)) { continue }
-      if flows.strain(grid, line).is_above(flows.strain(grid, rival)) { worst.clear() }
+      if flows.is_busier(grid, rival, line) { continue }
+      if flows.is_busier(grid, line, rival) { worst.clear() }
     }
 
     worst.push(line)

@@ -81,11 +81,23 @@ pub fn Flows.new(grid: Grid, closed: [Bool], period: Period) -> Flows {
   Flows { period, closed, is_powered, drops, by_line, denominator: solution.denominator }
 }
 
+// The size of a line's flow, as a numerator over the flows' denominator.
+spec fn carried(flows: Flows, index: Int) -> Int {
+  flow = flows.by_line.get(index) else return 0
+  max(flow, -flow)
+}
+
 // The megawatts on a line, whichever way they run.
-pub fn Flows.load(self, line: Size) -> Fraction { Fraction(@by_line[line].abs(), @denominator) }
+pub fn Flows.load(self, line: Size) -> Fraction {
+  claim result.numerator * @denominator == carried(self, line) * result.denominator
+
+  Fraction(@by_line[line].abs(), @denominator)
+}
 
 // A line's load as a share of its limit.
 pub fn Flows.strain(self, grid: Grid, line: Size) -> Fraction {
+  claim result.numerator * @denominator * grid.lines[line].limit
+    == carried(self, line) * result.denominator
   claim (result.numerator > result.denominator) == @is_overloaded(grid, line)
 
   Fraction(@by_line[line].abs(), @denominator * grid.lines[line].limit)
@@ -103,13 +115,33 @@ pub fn Flows.is_overloaded(self, grid: Grid, line: Size) -> Bool {
   @by_line[line].abs() > @denominator * grid.lines[line].limit
 }
 
+// The first line uses a larger share of its limit than the second.
+pub spec fn has_more_strain(grid: Grid, flows: Flows, first: Int, second: Int) -> Bool {
+  grid.lines.get(first) is some(first_line)
+    and grid.lines.get(second) is some(second_line)
+    and carried(flows, first) * second_line.limit > carried(flows, second) * first_line.limit
+}
+
+pub fn Flows.is_busier(self, grid: Grid, first: Size, second: Size) -> Bool {
+  claim result == has_more_strain(grid, self, first, second)
+
+  @strain(grid, first).is_above(@strain(grid, second))
+}
+
 // The line that's under the most strain, or the first of them.
 pub fn Flows.busiest_line(self, grid: Grid) -> Size {
   require not grid.lines.is_empty()
+  claim result < grid.lines.size
+  claim every line in 0..grid.lines.size { not has_more_strain(grid, self, line, result) }
+  claim every line in 0..result { has_more_strain(grid, self, result, line) }
 
   var busiest: Size = 0
   for line in 1..grid.lines.size {
-    if @strain(grid, line).is_above(@strain(grid, busiest)) { busiest = line }
+    invariant busiest < line
+    invariant every other in 0..line { not has_more_strain(grid, self, other, busiest) }
+    invariant every other in 0..busiest { has_more_strain(grid, self, busiest, other) }
+
+    if @is_busier(grid, line, busiest) { busiest = line }
   }
 
   busiest

@@ -13,11 +13,14 @@ pub fn Fraction.new(numerator: Int, denominator: Int) -> Fraction {
 }
 
 pub fn Fraction.is_above(self, other: Fraction) -> Bool {
+  claim result == (@numerator * other.denominator > other.numerator * @denominator)
+
   i128(@numerator) * other.denominator > i128(other.numerator) * @denominator
 }
 
 // Rounds up, so that the slightest overload never shows as 100%.
 pub fn Fraction.percent(self) -> Int {
+  claim (result - 1) * @denominator < @numerator * 100 <= result * @denominator
   claim (result > 100) == (@numerator > @denominator)
 
   (@numerator * 100).ceil_div(@denominator)

@@ -25,6 +25,12 @@ pub data Grid { places: List<Place>, lines: List<Line> }
   where every line in lines { line.from < places.size and line.to < places.size }
 
 pub fn Place.demand(self, period: Period) -> Int {
+  claim if @role is :town(first_half, surge) {
+    result == if period == :surge { surge } else { first_half }
+  } else {
+    result == 0
+  }
+
   :town(first_half, surge) = @role else return 0
   match period {
     :first_half => first_half
