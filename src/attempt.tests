@@ -12,6 +12,13 @@ test "a blackout on the way loses, though the switches end up right" {
   expect hasty.ending == :failed_at_switch and hasty.moves == [0]
 }
 
+test "a plan stops at the move that broke the grid, and shows what that move did" {
+  attempt = Attempt(triangle(), [2, 2, 0, 2])
+  expect attempt.ending == :failed_at_switch and attempt.moves == [2, 2, 0]
+  expect attempt.peak().closed == [false, true, false]
+  expect attempt.cascade.shortfall(triangle()) == 20
+}
+
 test "an overload loses, even if every town stays lit after the trip" {
   var grid = triangle()
   grid.lines[2].limit = 3
