@@ -7,9 +7,34 @@ pub data Route { kept: Size, rest: List<Size> }
 
 // The way to win within `minutes` moves that keeps the most of these, and then adds the fewest.
 pub fn find_route(grid: Grid, moves: [Size], minutes: Size) -> Route? {
+  // A route fits in the time, and adds moves only on lines that have a switch.
+  claim if result is some(route) {
+    route.kept <= moves.size
+      and route.kept + route.rest.size <= minutes
+      and every move in route.rest { move < grid.lines.size and grid.lines[move].switch != :fixed }
+  }
+
+  // It wins: the grid is safe after each move, whether kept or new, and in the surge.
+  claim if result is some(route) {
+    plan = moves[..route.kept] + route.rest
+    is_safe_after(grid, plan, :surge)
+      and every count in 1..=plan.size { is_safe_after(grid, plan[..count], :first_half) }
+  }
+
   var best: Route? = none
   for kept in 0..=min(moves.size, minutes) {
+    invariant every count in 0..kept { is_safe_after(grid, moves[..count], :first_half) }
+    invariant if best is some(route) {
+      route.kept <= moves.size
+        and is_safe_after(grid, moves[..route.kept] + route.rest, :surge)
+        and every count in 1..=route.kept + route.rest.size {
+          is_safe_after(grid, (moves[..route.kept] + route.rest)[..count], :first_half)
+        }
+    }
+
     rest = shortest_finish(grid, moves[..kept], minutes) else break
+    spec plan = moves[..kept] + rest
+    prove every count in 0..=kept { plan[..count] == moves[..count] }
     best = Route { kept, rest }
   }
 
@@ -18,9 +43,31 @@ pub fn find_route(grid: Grid, moves: [Size], minutes: Size) -> Route? {
 
 // Searches breadth first, through the settings of the switches that are safe in the first half.
 fn shortest_finish(grid: Grid, moves: [Size], minutes: Size) -> List<Size>? {
+  require moves.size <= minutes
+  claim if result is some(rest) {
+    moves.size + rest.size <= minutes
+      and every move in rest { move < grid.lines.size and grid.lines[move].switch != :fixed }
+  }
+
+  claim if result is some(rest) {
+    plan = moves + rest
+    is_safe_after(grid, plan, :surge)
+      and every count in moves.size..=plan.size { is_safe_after(grid, plan[..count], :first_half) }
+  }
+
   var plans = Deque<List<Size>>(), seen = Set<List<Bool>>()
   plans.push_back(moves)
   while plans.pop_front() is some(plan) {
+    invariant every waiting in plans {
+      moves.is_prefix_of(waiting)
+        and waiting.size <= minutes
+        and every count in moves.size..waiting.size {
+          waiting[count] < grid.lines.size
+            and grid.lines[waiting[count]].switch != :fixed
+            and is_safe_after(grid, waiting[..count], :first_half)
+        }
+    }
+
     is_new = seen.add(grid.closed_after(plan))
     if not is_new or not is_safe_after(grid, plan, :first_half) { continue }
     if is_safe_after(grid, plan, :surge) { return copy plan[moves.size..] }
