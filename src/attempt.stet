@@ -1,5 +1,5 @@
 // Judges a plan, which is a list of moves. Each move is the line whose switch is thrown.
-import ./cascade { Cascade, flows_at }
+import ./cascade { Cascade, flows_at, is_closed_throughout }
 import ./flows { Flows, is_over_limit }
 import ./grid { Grid, Period }
 
@@ -61,6 +61,15 @@ pub fn Attempt.new(grid: Grid, moves: [Size]) -> Attempt {
     grid.closed_after(result.moves),
     if result.ending == :failed_at_switch { :first_half } else { :surge },
   )
+
+  // So it begins with the switches as they were left, and with the kettles on unless a move failed.
+  claim result.peak().closed == grid.closed_after(result.moves)
+  claim (result.peak().period == :first_half) == (result.ending == :failed_at_switch)
+
+  // A line that's closed at the end has been closed all along.
+  claim every line in 0..grid.lines.size {
+    result.cascade.settled.closed[line] == is_closed_throughout(result.cascade, line)
+  }
 
   // A winner is never shown a trip or a blackout, and a loser always is.
   claim (result.ending == :won)

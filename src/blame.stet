@@ -1,6 +1,7 @@
 // Finds the switch that mattered most, by replaying an attempt with one switch treated differently.
 import ./attempt { Attempt, is_safe_after }
 import ./cascade { is_closed_throughout }
+import ./flows { is_over_limit }
 import ./fraction { Fraction }
 import ./grid { Grid }
 import ./search { find_route }
@@ -20,10 +21,37 @@ pub type Reason =
 
 // The grid must need a change, and be winnable within `minutes` moves.
 pub fn Blame.new(grid: Grid, attempt: Attempt, minutes: Size) -> Blame {
-  // A line that would have been fine is closed, and never trips, if the switch is left alone.
+  // A switch that backfired is one that the player threw. Without it they'd still have reached the
+  // surge, and lost there.
   claim if result.reason is :backfired(replay) {
+    attempt.moves.has(result.switch)
+      and replay == Attempt(grid, leaving_alone(attempt.moves, result.switch))
+      and attempt.ending == :failed_in_surge
+      and replay.ending == :failed_in_surge
+  }
+
+  // The line that would have been fine is closed and within its limit as the kettles go on in that
+  // replay, and never trips.
+  claim if result.reason is :backfired(replay) {
+    line = attempt.peak().busiest_line(grid)
+    replay.peak().period == :surge
+      and not is_over_limit(grid, replay.peak(), line)
+      and is_closed_throughout(replay.cascade, line)
+  }
+
+  // Any other replay differs from the player's plan in just the switch that's named.
+  claim if result.reason is :changes_the_ending(replay) {
     replay == Attempt(grid, leaving_alone(attempt.moves, result.switch))
-      and is_closed_throughout(replay.cascade, attempt.peak().busiest_line(grid))
+      or replay == Attempt(grid, attempt.moves + [result.switch])
+  }
+
+  // A failure before halftime is put down to the last move, and any remedy is safe at both steps.
+  claim (result.reason is :broke_the_grid(_)) == (attempt.ending == :failed_at_switch)
+  claim if result.reason is :broke_the_grid(_) { attempt.moves.last() == result.switch }
+  claim if result.reason is :broke_the_grid(some(other)) {
+    earlier = attempt.moves[..attempt.moves.size - 1]
+    is_safe_after(grid, earlier + [other], :first_half)
+      and is_safe_after(grid, earlier + [other, result.switch], :first_half)
   }
 
   match attempt.ending {
@@ -44,6 +72,10 @@ pub fn Blame.new(grid: Grid, attempt: Attempt, minutes: Size) -> Blame {
 
 // The player's switch whose replay ends worst.
 fn most_needed(grid: Grid, attempt: Attempt) -> Blame {
+  claim attempt.moves.has(result.switch)
+  claim result.reason is :changes_the_ending(replay)
+    and replay == Attempt(grid, leaving_alone(attempt.moves, result.switch))
+
   var switch = attempt.moves[0], worst = Attempt(grid, leaving_alone(attempt.moves, switch))
   for other in attempt.moves[1..] {
     replayed = Attempt(grid, leaving_alone(attempt.moves, other))
@@ -103,7 +135,13 @@ fn last_thrown(grid: Grid, moves: [Size]) -> Blame {
   Blame { switch, reason: :broke_the_grid(safe_after) }
 }
 
-fn leaving_alone(moves: [Size], switch: Size) -> List<Size> { moves.filter(move => move != switch) }
+fn leaving_alone(moves: [Size], switch: Size) -> List<Size> {
+  claim every line: Size {
+    result.count_of(line) == if line == switch { 0 } else { moves.count_of(line) }
+  }
+
+  moves.filter(move => move != switch)
+}
 
 // Compares how they ended, then how much demand went dark, and then the highest strain on a line.
 fn is_worse(grid: Grid, first: Attempt, second: Attempt) -> Bool {

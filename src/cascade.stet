@@ -49,6 +49,8 @@ pub fn Cascade.new(grid: Grid, closed: [Bool], period: Period) -> Cascade {
   }
 
   claim every line in 0..grid.lines.size { not is_over_limit(grid, result.settled, line) }
+  claim result.trips.is_empty()
+    == every line in 0..grid.lines.size { not is_over_limit(grid, flows_at(result, 0), line) }
 
   // The worst line goes first, along with any that tie with it.
   claim every trip in result.trips {
@@ -79,6 +81,7 @@ pub fn Cascade.new(grid: Grid, closed: [Bool], period: Period) -> Cascade {
 
     flows = Flows(grid, still_closed, period)
     lines = worst_overloads(grid, flows)
+    prove if trips.first() is some(first) { is_over_limit(grid, first.flows, first.lines[0]) }
     if lines.is_empty() { return Cascade { trips, settled: flows } }
 
     for at, line in lines {

@@ -86,10 +86,12 @@ fn expect_true_explanation(puzzle: Puzzle, played: Attempt) {
     + "Just leaving _ alone wouldn't have saved the grid, though."
   no_help = "Neither leaving one switch alone nor throwing one more at the end "
     + "would have helped, but _ begins a win in _ _."
-  if blanks(told, backfire) is some([name, replayed_load, _, load, switch]) {
+  if blanks(told, backfire) is some([name, replayed_load, action, load, switch]) {
     line = line_named(grid, name)
     replay = play_without(grid, moves, line_named(grid, switch))
     expect replay.ending == :failed_in_surge
+    expect played.cascade.trips[0].lines.has(line)
+    expect play_on(grid, [], action).moves == [line_named(grid, switch)]
     expect replay.peak().closed[line] and not replay.peak().is_overloaded(grid, line)
     expect replay.cascade.trips.all(trip => not trip.lines.has(line))
     expect replayed_load == "{replay.peak().load(line)}" and load == "{played.peak().load(line)}"
