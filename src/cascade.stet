@@ -1,5 +1,5 @@
 // Plays out a chain of failures.
-import ./flows { Flows, has_more_strain, is_over_limit }
+import ./flows { Flows, has_more_strain, is_dark, is_over_limit }
 import ./grid { Grid, Period }
 
 // Lines that tripped together, and the flows that made them.
@@ -34,6 +34,7 @@ spec fn is_worst_overload(grid: Grid, flows: Flows, line: Int) -> Bool {
 // Trips the worst line, lets the power divide again, and repeats until every line holds.
 pub fn Cascade.new(grid: Grid, closed: [Bool], period: Period) -> Cascade {
   require closed.size == grid.lines.size
+  claim terminates
 
   // It begins with the switches as they were given, and each trip opens just its own lines.
   claim flows_at(result, 0) == Flows(grid, closed, period)
@@ -60,12 +61,14 @@ pub fn Cascade.new(grid: Grid, closed: [Bool], period: Period) -> Cascade {
   }
 
   // A chain opens just the lines that it reports.
+  claim result.settled.closed.size == grid.lines.size
   claim every line in 0..grid.lines.size {
     result.settled.closed[line] == is_closed_throughout(result, line)
   }
 
   var trips = List<Trip>(), still_closed = copy closed
   loop {
+    decreases still_closed.count(is_closed => is_closed)
     invariant if trips.first() is some(first) {
       first.flows.closed == closed
     } else {
@@ -84,7 +87,10 @@ pub fn Cascade.new(grid: Grid, closed: [Bool], period: Period) -> Cascade {
     prove if trips.first() is some(first) { is_over_limit(grid, first.flows, first.lines[0]) }
     if lines.is_empty() { return Cascade { trips, settled: flows } }
 
+    prove still_closed[lines[0]]
     for at, line in lines {
+      invariant still_closed.count(is_closed => is_closed)
+        <= flows.closed.count(is_closed => is_closed) - min(at, 1)
       invariant every other in 0..closed.size {
         still_closed[other] == (flows.closed[other] and not lines[..at].has(other))
       }
@@ -141,5 +147,11 @@ pub fn Cascade.after(self, trip_count: Size) -> read Flows {
 
 // The megawatts that the towns left in the dark wanted.
 pub fn Cascade.shortfall(self, grid: Grid) -> Int {
+  claim result == range_list(0, grid.places.size).sum(index => if is_dark(grid, @settled, index) {
+    grid.places[index].demand(@settled.period)
+  } else {
+    0
+  })
+
   @settled.dark_towns(grid).sum(town => town.demand(@settled.period))
 }

@@ -147,7 +147,17 @@ pub fn Flows.busiest_line(self, grid: Grid) -> Size {
   busiest
 }
 
+pub spec fn is_dark(grid: Grid, flows: Flows, index: Int) -> Bool {
+  grid.places.get(index) is some(place)
+    and place.role is :town(_, _)
+    and flows.is_powered.get(index) == false
+}
+
 pub fn Flows.dark_towns(self, grid: Grid) -> List<Place> {
+  claim result == range_list(0, grid.places.size)
+    .filter(index => is_dark(grid, self, index))
+    .map(index => grid.places[index])
+
   var towns = List<Place>()
   for index, place in grid.places {
     if place.role is :town(_, _) and not @is_powered[index] { towns.push(place) }
@@ -171,6 +181,8 @@ fn find_powered(grid: Grid, closed: [Bool]) -> List<Bool> {
   live_lines = grid.lines_where(index => closed[index]).map(index => grid.lines[index])
   var is_powered = grid.places.map(place => place.role == :station)
   while live_lines.first_where(line => is_powered[line.from] != is_powered[line.to]) is some(next) {
+    decreases is_powered.count(has_power => not has_power)
+
     is_powered[next.from] = true
     is_powered[next.to] = true
   }
