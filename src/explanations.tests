@@ -3,22 +3,9 @@ import ./attempt { Attempt, is_safe_after }
 import ./game { GridNumber }
 import ./grid { Grid }
 import ./puzzle { Puzzle, puzzles }
+import ./reading { blanks }
 import ./search { find_route }
 import ./story { explanation }
-
-// What the text has in place of each _ in the pattern, or none if it doesn't fit.
-fn blanks(text: Str, pattern: Str) -> List<Text>? {
-  parts = pattern.split('_').list()
-  var rest = try text.strip_prefix(parts[0]), found = List<Text>()
-  for part in parts[1..] {
-    if part.is_empty() { return found + [rest] }
-    (blank, after) = rest.cut_text(part)
-    found.push(blank)
-    rest = try after
-  }
-
-  if rest.is_empty() { found } else { none }
-}
 
 fn line_named(grid: Grid, name: Str) -> Size {
   grid.find_line(name) else panic("an explanation names a line that isn't there")

@@ -1,3 +1,5 @@
+import ./reading { column }
+
 // Returns the reply to the last of the commands, which have commas between them.
 fn play(number: GridNumber, commands: Str) -> Text {
   var game = Game(number), last = ""
@@ -48,6 +50,87 @@ test "a hint gives the next step, forward or back" {
   expect play(4, "hint") == "You're 2 switches from a win. Try: close EF"
   expect play(4, "ef, ab, hint") == "The grid is ready. Try: halftime"
   expect play(2, "de, go, hint") == "You need to go back 2 steps. Try: undo"
+}
+
+fn loads_below(shown: Str, heading: Str) -> Text {
+  column(shown, heading).join(", ").replace(" !", "")
+}
+
+fn opening_loads(number: GridNumber) -> (Text, Text) {
+  shown = play(number, "look")
+  (loads_below(shown, "MW now"), loads_below(shown, "At halftime"))
+}
+
+fn final_loads(number: GridNumber, moves: Str) -> (Text, Text) {
+  shown = play(number, "{moves}, halftime")
+  (loads_below(shown, "MW before"), loads_below(shown, "At halftime"))
+}
+
+// The numbers in this test and the next were worked out by nodal analysis, apart from this program,
+// so don't replace them with what it prints.
+test "each grid starts with the loads that are known to be right" {
+  expect opening_loads(1) == ("25, 5, -", "40, 10, -")
+  expect opening_loads(2) == ("27 6/7, -, 2 1/7, 30, 27 1/7, -", "42 6/7, -, 2 1/7, 50, 42 1/7, -")
+  expect opening_loads(3) == ("15, -, 20 5/8, 14 3/8, 4 3/8", "25, -, 26 1/4, 18 3/4, 3 3/4")
+  expect opening_loads(4)
+    == (
+      "21 1/9, 17 1/27, 8 4/27, 2 26/27, 26 23/27, 7 1/27, -",
+      "33 1/3, 26 1/9, 14 4/9, 3 8/9, 45 5/9, 11 1/9, -",
+    )
+  expect opening_loads(5)
+    == (
+      "45, 35, -, -, 55, 3 3/4, 1 1/4, 3 3/4, 21 1/4",
+      "67 2/7, 47 2/7, -, -, 77 5/7, 3 19/28, 1 11/28, 3 19/28, 31 9/28",
+    )
+  expect opening_loads(6)
+    == (
+      "-, 22 67/94, 22 77/94, 7 77/94, 60, 19 22/47, 20, 2 27/94, 5 25/47, -",
+      "-, 35 35/47, 33 29/47, 13 29/47, 90, 30 30/47, 30, 4 12/47, 9 17/47, -",
+    )
+  expect opening_loads(7)
+    == (
+      "31 2/5, -, 21 2/5, -, 6 2/5, 13 7/15, 38 7/15, 8 3/5, 30 2/15, -, 30 2/15",
+      "47 4/5, -, 32 4/5, -, 7 4/5, 21 14/15, 56 14/15, 12 1/5, 45 4/15, -, 45 4/15",
+    )
+  expect opening_loads(8)
+    == (
+      "40, -, 30, 7 61/147, -, 35 130/147, 10 130/147, "
+        + "2 11/147, 33 17/21, 29 97/147, -, -, 29 17/147, 40",
+      "60, -, 50, 9 52/147, -, 57 106/147, 22 106/147, "
+        + "6 113/147, 50 20/21, 37 61/147, -, -, 47 41/147, 65",
+    )
+}
+
+test "each grid is won with the loads that are known to be right" {
+  expect final_loads(1, "BC") == ("20, 10, 5", "32 1/2, 17 1/2, 7 1/2")
+  expect final_loads(2, "AC")
+    == ("19 1/2, 14 5/8, 4 1/8, 30, 20 7/8, -", "30, 22 1/2, 7 1/2, 50, 32 1/2, -")
+  expect final_loads(3, "CD") == ("15, -, 25, 10, -", "25, -, 30, 15, -")
+  expect final_loads(4, "EF, AB")
+    == (
+      "-, 15 5/23, 5 15/23, 15 15/23, 29 8/23, 5 5/23, 20 10/23",
+      "-, 23 11/23, 10 10/23, 25 10/23, 49 13/23, 8 11/23, 31 22/23",
+    )
+  expect final_loads(5, "DF, CD, BE")
+    == (
+      "15 65/144, 5 65/144, 36 23/72, 16 469/576, 31 239/576, 7 47/64, -, 28 337/576, 3 337/576",
+      "25 5/48, 5 5/48, 51 11/24, 26 73/192, 42 11/192, 13 33/64, -, 37 181/192, 2 181/192",
+    )
+  expect final_loads(6, "GH, DH, FG, AB")
+    == (
+      "10 5/6, 18 1/3, 10 5/6, 6 2/3, 40, 45, -, 6 2/3, -, 20",
+      "15 5/9, 28 8/9, 15 5/9, 11 1/9, 60, 70, -, 11 1/9, -, 30",
+    )
+  expect final_loads(7, "BE, AD, DG, BE")
+    == (
+      "32 62/89, 32 37/89, 22 62/89, -, 7 62/89, 7 37/89, -, 7 27/89, 34 79/89, -, 34 79/89",
+      "49 64/89, 47 87/89, 34 64/89, -, 9 64/89, 12 87/89, -, 10 25/89, 52 27/89, -, 52 27/89",
+    )
+  expect final_loads(8, "GJ, FJ, FG, EI, BF, FJ")
+    == (
+      "40, -, 30, -, -, 35, 60, 35, -, -, -, 20, 100, 20",
+      "60, -, 50, -, -, 40, 75, 40, -, -, -, 32 1/2, 145, 32 1/2",
+    )
 }
 
 // The explanation that ends a game, on one line.
