@@ -1,4 +1,5 @@
 // Reads what the game prints, for the other tests.
+import ./flows { Flows }
 
 // What the text has in place of each _ in the pattern, or none if it doesn't fit.
 pub fn blanks(text: Str, pattern: Str) -> List<Text>? {
@@ -28,4 +29,23 @@ pub fn column(shown: Str, heading: Str) -> List<Text> {
   right = rows[0].skip(left + heading.size, " ")
   is_last = right == rows[0].size
   rows[1..].map(row => copy row[left..if is_last { row.size } else { right }].trim())
+}
+
+// The text is the line's load, as a mixed number in lowest terms.
+pub fn is_load(text: Str, flows: Flows, line: Size) -> Bool {
+  mixed_number(text) is some((numerator, denominator))
+    and numerator * flows.denominator == flows.by_line[line].abs() * denominator
+}
+
+fn mixed_number(text: Str) -> (Int, Int)? {
+  (top, some(bottom)) = text.cut('/') else return (try text.to_int(), 1)
+  (whole, part) = match top.words().list() {
+    [only] => (0, try only.to_int())
+    [first, second] => (try first.to_int(), try second.to_int())
+    else => return none
+  }
+
+  denominator = try bottom.to_int()
+  if not (0 < part < denominator and part.gcd(denominator) == 1) { return none }
+  (whole * denominator + part, denominator)
 }

@@ -1,6 +1,8 @@
-// Grids for the other tests.
+// Grids and rounds for the other tests.
 import random
 import ./grid { Grid, Line, Place, Role, Switch }
+import ./puzzle { Puzzle }
+import ./round { Round }
 
 // Lines AB, AC and BC join a station and two towns. BC is open, so the surge overloads AB.
 pub fn triangle() -> Grid {
@@ -51,4 +53,28 @@ pub fn pick_moves(grid: Grid, picks: [u8]) -> List<Size> {
   switches = grid.switches()
   if switches.is_empty() { return [] }
   picks.first_items(4).map(pick => switches[Int(pick) % switches.size])
+}
+
+// Every round that a puzzle can reach, in play or ended. Of the safe plans that differ only in
+// their order, it follows just one.
+pub fn positions(puzzle: Puzzle) -> List<Round> {
+  var seen = Set<List<Size>>()
+  positions_from(Round(puzzle.grid, puzzle.minutes), edit seen)
+}
+
+fn positions_from(round: Round, edit seen: Set<List<Size>>) -> List<Round> {
+  if round.ending is not none { return [round] }
+  if not seen.add(round.moves.sorted()) { return [] }
+
+  var whistled = copy round
+  whistled.blow_whistle()
+  var rounds: List<Round> = [round, whistled]
+  if round.moves.size == round.minutes { return rounds }
+  for line in round.grid.switches() {
+    var next = copy round
+    next.throw_switch(line)
+    rounds += positions_from(next, edit seen)
+  }
+
+  rounds
 }
