@@ -1,4 +1,5 @@
 import ./attempt { flows_after }
+import ./grid { Line }
 import ./puzzle { puzzles }
 import ./samples { triangle }
 
@@ -11,6 +12,36 @@ test "draws closed, open and tripped lines" {
     "      v                     :",
     "   (Cole) . . . BC* . . . . +",
   ]
+}
+
+test "draws arrows in all four directions" {
+  grid = puzzles[7].grid
+  flows = flows_after(grid, [], :first_half)
+  expect draw(grid, flows, flows.closed).lines() == [
+    "    (Ayr)---------------< AB 62% -------------[Beauly]--- BC 60% >--(Cromer)",
+    "      :                                           |                     :",
+    "     AD*                                       BF* 38%                 CG*",
+    "      :                                           v                     :",
+    "  (Denton)---< DE 90% ---<Eaton>---< EF 5% ----(Fowey)--< FG* 99% ---[Garry]",
+    "      |                     ^                     :                     :",
+    "   DH 14%                EI* 85%                 FJ*                    :",
+    "      v                     |                     :                     :",
+    "   (Hull)----< HI 20% ---[Ince]---- IJ 80% >--(Jarrow). . . GJ* . . . . +",
+  ]
+}
+
+test "an arrow goes the same way, whichever end its line is named from" {
+  var grid = puzzles[each(0..puzzles.size)].grid
+  closed = List.filled(grid.lines.size, true)
+  var expected = draw(grid, Flows(grid, closed, :surge), closed)
+  for index in 0..grid.lines.size {
+    name = grid.line_name(index)
+    line = grid.lines[index]
+    grid.lines[index] = Line { ..line, from: line.to, to: line.from }
+    expected = expected.replace(name, grid.line_name(index))
+  }
+
+  expect draw(grid, Flows(grid, closed, :surge), closed) == expected
 }
 
 test "nothing hides a label on any puzzle's map" {

@@ -49,3 +49,77 @@ fn mixed_number(text: Str) -> (Int, Int)? {
   if not (0 < part < denominator and part.gcd(denominator) == 1) { return none }
   (whole * denominator + part, denominator)
 }
+
+// Half of a line on the map, from its label to a place. `marks` is what it's drawn with, including
+// any arrow that points toward the place, which is given as >.
+pub data Arm { place: Text, marks: Text }
+
+pub data DrawnLine { label: Text, arms: List<Arm> }
+
+data Point { x: Int, y: Int }
+
+table Heading | dx: Int | dy: Int | arrow: u8 {
+  left        | -1      | 0       | '<'
+  right       | 1       | 0       | '>'
+  up          | 0       | -1      | '^'
+  down        | 0       | 1       | 'v'
+}
+
+// Finds a line's label, and follows the line both ways, as a player's eye would.
+pub fn drawn_line(map: [Str], name: Str) -> DrawnLine {
+  y = map.find_where(row => row.contains(name)) else panic("a line has no label")
+  left = map[y].cut_text(name).0.size
+  words = map[y][left..].words().list()
+  label = words[..if words.get(1)?.ends_with("%") == true { 2 } else { 1 }].join(" ")
+  middle = Point { x: left + label.size / 2, y }
+  is_level = mark_at(map, Point { ..middle, y: y - 1 }) == ' '
+  arms = if is_level {
+    [
+      follow(map, Point { x: left, y }, :left),
+      follow(map, Point { x: left + label.size - 1, y }, :right),
+    ]
+  } else {
+    [follow(map, middle, :up), follow(map, middle, :down)]
+  }
+
+  DrawnLine { label, arms }
+}
+
+fn follow(map: [Str], start: Point, first_heading: Heading) -> Arm {
+  var point = start, heading = first_heading, marks = ""
+  while not marks.ends_with("   ") {
+    point = Point { x: point.x + heading.dx, y: point.y + heading.dy }
+    if place_at(map, point) is some(place) { return Arm { place, marks: marks.replace(" ", "") } }
+
+    mark = mark_at(map, point)
+    if mark == '+' {
+      heading = if mark_at(map, Point { ..point, y: point.y - 1 }) == ' ' { :down } else { :up }
+    } else if mark == heading.arrow {
+      marks.push('>')
+    } else {
+      expect mark != '>'
+      marks.push(mark)
+    }
+  }
+
+  panic("a line leads nowhere")
+}
+
+fn mark_at(map: [Str], point: Point) -> u8 { map.get(point.y)?.get(point.x) else ' ' }
+
+const opening_bracket = ascii_set("[(<")
+const closing_bracket = ascii_set("])>")
+const letter = ascii_set_where(byte => byte is 'A'..='Z' | 'a'..='z')
+
+// The place, with its brackets, that covers this point.
+fn place_at(map: [Str], point: Point) -> Text? {
+  row = try map.get(point.y)
+  for left in reverse 0..min(point.x + 1, row.size) {
+    if not opening_bracket.has(row[left]) { continue }
+    right = row.skip(left + 1, letter)
+    if right < point.x or not closing_bracket.has(try row.get(right)) { return none }
+    return row[left..=right]
+  }
+
+  none
+}

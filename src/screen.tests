@@ -1,7 +1,7 @@
 import ./flows { Flows }
-import ./grid { Grid, Period }
+import ./grid { Grid, Period, Place }
 import ./puzzle { puzzles }
-import ./reading { column, is_load }
+import ./reading { column, drawn_line, is_load }
 import ./samples { positions, triangle }
 
 test "the forecast gives way to the last move's effect" {
@@ -90,5 +90,61 @@ test "in every position, the table has each line's switch, limit and exact loads
   set_time_limit(120s)
   for puzzle in puzzles {
     for round in positions(puzzle) { expect_true_table(round, show(round)) }
+  }
+}
+
+// As the legend has it.
+fn in_brackets(place: Place) -> Text {
+  match place.role {
+    :station => "[{place.name}]"
+    :town(_, _) => "({place.name})"
+    :junction => "<{place.name}>"
+  }
+}
+
+fn expect_true_line(map: [Str], round: Round, flows: Flows, index: Size) {
+  grid = round.grid
+  line = grid.lines[index]
+  drawn = drawn_line(map, grid.line_name(index))
+  from = in_brackets(grid.places[line.from])
+  to = in_brackets(grid.places[line.to])
+  expect drawn.arms.map(arm => arm.place).sorted() == [from, to].sorted()
+
+  // Power runs downhill, so there's one arrow, toward the end with the larger drop.
+  fall = if flows.closed[index] { flows.drops[line.to] - flows.drops[line.from] } else { 0 }
+  pointed_at = drawn.arms.filter(arm => arm.marks.has('>')).map(arm => arm.place).join("")
+  expect pointed_at == if fall > 0 { to } else if fall < 0 { from } else { "" }
+
+  strokes = if flows.closed[index] { "-|>" } else if round.closed()[index] { "x" } else { ".:" }
+  expect drawn.arms.all(
+    arm => not arm.marks.is_empty() and arm.marks.bytes.all(mark => strokes.bytes.has(mark))
+  )
+
+  star = if line.switch == :fixed { "" } else { "*" }
+  percent = (flows.by_line[index].abs() * 100).ceil_div(flows.denominator * line.limit)
+  share = if flows.closed[index] { " {percent}%" } else { "" }
+  expect drawn.label == "{grid.line_name(index)}{star}{share}"
+}
+
+// A round that has ended shows the grid after its last trip.
+fn expect_true_map(round: Round) {
+  shown = show(round)
+  sections = shown.split_text("\n\n").list()
+  at = sections.find_where(text => text.has('[')) else panic("there's no map")
+  flows = if round.ending is none {
+    Flows(round.grid, round.closed(), :first_half)
+  } else {
+    Attempt(round.grid, round.moves).cascade.settled
+  }
+
+  for index in 0..round.grid.lines.size {
+    expect_true_line(sections[at].lines(), round, flows, index)
+  }
+}
+
+test "in every position, each line on the map joins its ends, and points where its power goes" {
+  set_time_limit(120s)
+  for puzzle in puzzles {
+    for round in positions(puzzle) { expect_true_map(round) }
   }
 }
