@@ -1,7 +1,7 @@
 import ./flows { Flows }
 import ./grid { Grid, Period, Place }
 import ./puzzle { puzzles }
-import ./reading { column, drawn_line, is_load }
+import ./reading { blanks, column, drawn_line, is_load, section }
 import ./samples { positions, triangle }
 
 test "the forecast gives way to the last move's effect" {
@@ -146,5 +146,53 @@ test "in every position, each line on the map joins its ends, and points where i
   set_time_limit(120s)
   for puzzle in puzzles {
     for round in positions(puzzle) { expect_true_map(round) }
+  }
+}
+
+// Goes through the events as they're told, opening each line that's said to trip.
+fn expect_true_events(round: Round) {
+  grid = round.grid
+  period: Period = if round.is_after_whistle() { :surge } else { :first_half }
+  told = section(show(round), "The grid fails.").join("\n").replace("\n  ", " ")
+  var closed = round.closed(), dark = List<Text>()
+  var flows = Flows(grid, closed, period), before = flows
+  for event in told.split_text("\n- ").list()[1..] {
+    if blanks(event, "The lights go out in _.") is some([towns]) {
+      for town in towns.replace(" and ", ", ").split_text(", ") { dark.push(town) }
+      continue
+    }
+
+    some([name, verb, loads, limit]) = blanks(event, "_ _ _ MW, over its limit of _, and trips.")
+      else panic("this test can't play out an event that's worded like that")
+    line = grid.find_line(name) else panic("an event names a line that isn't there")
+
+    // The power divides again, unless this line tied with the last one.
+    if flows.is_busier(grid, flows.busiest_line(grid), line) {
+      before = replace(edit flows, Flows(grid, closed, period))
+    }
+
+    expect dark.sorted() == flows.dark_towns(grid).map(town => town.name)
+    expect closed[line] and flows.is_overloaded(grid, line) and limit == "{grid.lines[line].limit}"
+    if blanks(loads, "from _ to _") is some([earlier, later]) {
+      expect is_load(earlier, before, line) and is_load(later, flows, line)
+      expect verb == "jumps" and flows.load(line).is_above(before.load(line))
+    } else {
+      expect verb == "carries" and is_load(loads, flows, line)
+    }
+
+    closed[line] = false
+  }
+
+  settled = Attempt(grid, round.moves).cascade.settled
+  expect closed == settled.closed
+  expect dark.sorted() == settled.dark_towns(grid).map(town => town.name)
+}
+
+test "in every lost round, the trips and blackouts are told in order, with their real loads" {
+  set_time_limit(120s)
+  for puzzle in puzzles {
+    for round in positions(puzzle) {
+      if round.ending is some(ending) and ending != :won { expect_true_events(round) }
+    }
   }
 }

@@ -21,6 +21,17 @@ test "a town goes dark only once, and can do so before anything trips" {
   ]
 }
 
+test "lines that tie are each told, with the loads that they had together" {
+  var grid = triangle()
+  grid.lines[0].limit = 13
+  grid.lines[2].limit = 3
+  expect chain_of_failures(grid, Cascade(grid, [true, true, true], :surge)) == [
+    "AB carries 32 1/2 MW, over its limit of 13, and trips.",
+    "BC carries 7 1/2 MW, over its limit of 3, and trips.",
+    "The lights go out in Bray.",
+  ]
+}
+
 expect listed(["a", "b", "c"]) == "a, b and c"
 
 fn explained(moves: [Size], minutes: Size = 3) -> Text {
