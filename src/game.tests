@@ -1,4 +1,5 @@
-import ./reading { column }
+import ./reading { blanks, column }
+import ./samples { positions }
 
 // Returns the reply to the last of the commands, which have commas between them.
 fn play(number: GridNumber, commands: Str) -> Text {
@@ -209,6 +210,39 @@ test "whatever the player has done, following the hints wins" (
   }
 
   expect game.round.ending == :won and game.solved.has(number)
+}
+
+fn number_in(text: Str) -> Int { text.to_int() else panic("a hint's count isn't a number") }
+
+// Follows the hints to a win, which has to take just as many steps as each one says.
+fn expect_true_hints(edit game: Game) {
+  var hint = game.hint()
+  if blanks(hint, "You need to go back _ _. Try: undo") is some([count, _]) {
+    for _ in 0..number_in(count) { game.round.undo() }
+
+    hint = game.hint()
+  }
+
+  var promised_sizes = List<Int>()
+  while blanks(hint, "You're _ _ from a win. Try: _") is some([count, _, typed]) {
+    promised_sizes.push(game.round.moves.size + number_in(count))
+    expect game.respond(typed) is :say(reply) and reply.starts_with("You {typed}.")
+    hint = game.hint()
+  }
+
+  expect hint == "The grid is ready. Try: halftime"
+  expect promised_sizes.all(size => size == game.round.moves.size)
+  game.round.blow_whistle()
+  expect game.round.ending == :won
+}
+
+test "from every position, the hints win in as many steps as they say" {
+  set_time_limit(120s)
+  number: GridNumber = each(1..=puzzles.size)
+  for round in positions(puzzles[number - 1]) {
+    var game = Game { number, round }
+    if round.ending != :won { expect_true_hints(edit game) }
+  }
 }
 
 test "any line gets a reply that's safe to print" (typed: Text) {
