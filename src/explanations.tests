@@ -1,9 +1,11 @@
 // Reads each explanation as a player would, plays out what it supposes, and expects what it says.
 import ./attempt { Attempt, is_safe_after }
+import ./blame { Blame }
 import ./game { GridNumber }
 import ./grid { Grid }
 import ./puzzle { Puzzle, puzzles }
 import ./reading { blanks }
+import ./samples { positions }
 import ./search { find_route }
 import ./story { explanation }
 
@@ -157,6 +159,59 @@ test "an explanation is true whatever the order of the moves" (
     // The player takes back a move that broke the grid, or that used the last minute.
     if played.ending != :failed_at_switch and played.moves.size < puzzle.minutes {
       moves = played.moves
+    }
+  }
+}
+
+// The first line to trip would have been fine if this switch had been left alone.
+fn has_backfired(grid: Grid, played: Attempt, switch: Size) -> Bool {
+  line = played.cascade.trips[0].lines[0]
+  replay = play_without(grid, played.moves, switch)
+  replay.ending == :failed_in_surge
+    and replay.peak().closed[line]
+    and not replay.peak().is_overloaded(grid, line)
+    and replay.cascade.trips.all(trip => not trip.lines.has(line))
+}
+
+// This follows the order of preference in NOTES.md.
+fn expect_right_blame_for_surge(grid: Grid, played: Attempt, blame: Blame) {
+  replays = grid.switches().map(switch => play_without(grid, played.moves, switch))
+    + grid.switches().map(switch => Attempt(grid, (copy played.moves) + [switch]))
+  could_win = replays.any(replay => replay.ending == :won)
+  if not could_win and played.moves.any(switch => has_backfired(grid, played, switch)) {
+    expect blame.reason is :backfired(_)
+    expect blame.switch == played.moves.last_where(switch => has_backfired(grid, played, switch))
+  } else if replays.any(replay => is_better(grid, replay, played)) {
+    expect blame.reason is :changes_the_ending(best)
+      and not replays.any(replay => is_better(grid, replay, best))
+  } else {
+    expect blame.reason is :begins_a_win(move_count)
+      and can_win(grid, [blame.switch], move_count)
+      and can_win(grid, [], move_count)
+  }
+}
+
+test "in every position, the switch that's named is the one that mattered most" {
+  set_time_limit(120s)
+  for puzzle in puzzles {
+    grid = puzzle.grid
+    for round in positions(puzzle) {
+      ending = round.ending else continue
+      played = Attempt(grid, round.moves)
+      blame = Blame(grid, played, puzzle.minutes)
+      expect explanation(grid, played, puzzle.minutes)
+        .starts_with("The switch that mattered most was {grid.line_name(blame.switch)}. ")
+      match ending {
+        :failed_at_switch => expect blame.switch == round.moves.last()
+        :failed_in_surge => expect_right_blame_for_surge(grid, played, blame)
+        :won => {
+          missed = play_without(grid, round.moves, blame.switch)
+          expect missed.ending != :won
+          expect not round.moves.any(
+            other => is_better(grid, missed, play_without(grid, round.moves, other))
+          )
+        }
+      }
     }
   }
 }

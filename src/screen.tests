@@ -37,7 +37,8 @@ test "every position fits the screen, and every ending is explained" {
       shown = show(round)
       expect shown.lines().all(line => line.size <= width)
       ending = round.ending else continue
-      expect shown.contains("The switch that mattered most was")
+      expect section(shown, "The switch that mattered most was").join(" ")
+        == story.explanation(round.grid, Attempt(round.grid, round.moves), puzzle.minutes)
       expect shown.contains("The grid holds.") == (ending == :won)
       expect shown.contains("The grid fails.\n- ") == (ending != :won)
     }
