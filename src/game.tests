@@ -1,3 +1,4 @@
+import ./attempt { Ending }
 import ./reading { blanks, column }
 import ./samples { positions }
 
@@ -214,20 +215,27 @@ test "whatever the player has done, following the hints wins" (
 
 fn number_in(text: Str) -> Int { text.to_int() else panic("a hint's count isn't a number") }
 
+// Many paths lead through the same round, and a hint is slow, so each is asked for just once.
+type KnownHints = Map<(List<Size>, Ending?), Text>
+
+fn hint_for(game: Game, edit known: KnownHints) -> Text {
+  known.get_or_insert_by((game.round.moves, game.round.ending), () => game.hint())
+}
+
 // Follows the hints to a win, which has to take just as many steps as each one says.
-fn expect_true_hints(edit game: Game) {
-  var hint = game.hint()
+fn expect_true_hints(edit game: Game, edit known: KnownHints) {
+  var hint = hint_for(game, edit known)
   if blanks(hint, "You need to go back _ _. Try: undo") is some([count, _]) {
     for _ in 0..number_in(count) { game.round.undo() }
 
-    hint = game.hint()
+    hint = hint_for(game, edit known)
   }
 
   var promised_sizes = List<Int>()
   while blanks(hint, "You're _ _ from a win. Try: _") is some([count, _, typed]) {
     promised_sizes.push(game.round.moves.size + number_in(count))
     expect game.respond(typed) is :say(reply) and reply.starts_with("You {typed}.")
-    hint = game.hint()
+    hint = hint_for(game, edit known)
   }
 
   expect hint == "The grid is ready. Try: halftime"
@@ -239,9 +247,10 @@ fn expect_true_hints(edit game: Game) {
 test "from every position, the hints win in as many steps as they say" {
   set_time_limit(120s)
   number: GridNumber = each(1..=puzzles.size)
+  var known: KnownHints = Map()
   for round in positions(puzzles[number - 1]) {
     var game = Game { number, round }
-    if round.ending != :won { expect_true_hints(edit game) }
+    if round.ending != :won { expect_true_hints(edit game, edit known) }
   }
 }
 
