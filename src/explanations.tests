@@ -98,6 +98,10 @@ fn expect_true_explanation(puzzle: Puzzle, played: Attempt) {
       expect play_on(grid, prepared.moves, "{verb} {name}").ending != :failed_at_switch
     } else {
       expect advice == ""
+      for other in grid.switches() {
+        plan = moves[..moves.size - 1] + [other, line_named(grid, name)]
+        expect Attempt(grid, plan).ending == :failed_at_switch
+      }
     }
   } else if blanks(told, no_help) is some([action, count, _]) {
     for switch in grid.switches() {

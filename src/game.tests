@@ -48,6 +48,24 @@ test "only a win marks a grid as solved" {
   expect play(1, "bc, go, next, go, grids").starts_with("1. A Friendly (solved)\n2. Own Goal\n")
 }
 
+test "a grid stays solved when it's played again" {
+  expect play(1, "bc, go, restart, go, grids").starts_with("1. A Friendly (solved)\n")
+}
+
+test "it's full time only once every grid is solved" {
+  all_but_first = "ac, go, next, cd, go, next, ef, ab, go, next, df, cd, be, go, next, "
+    + "gh, dh, fg, ab, go, next, be, ad, dg, be, go, next, gj, fj, fg, ei, bf, fj, go"
+  expect play(2, all_but_first).ends_with("Solved! Type grids to see what's left.")
+  expect play(2, "{all_but_first}, grid 1, bc, go").contains("Full time!")
+}
+
+test "an undo says what it took back, and shows the round as it was" {
+  before = play(1, "bc, bc").trim_prefix("You open BC.")
+  expect play(1, "bc, bc, go, undo") == "The clock goes back to just before the whistle.{before}"
+  expect play(1, "ab, undo").starts_with("The clock goes back to just before your last switch.")
+  expect play(1, "ab, undo") == play(1, "bc, undo")
+}
+
 test "a hint gives the next step, forward or back" {
   expect play(4, "hint") == "You're 2 switches from a win. Try: close EF"
   expect play(4, "ef, ab, hint") == "The grid is ready. Try: halftime"

@@ -36,7 +36,13 @@ test "every position fits the screen, and every ending is explained" {
     for round in rounds {
       shown = show(round)
       expect shown.lines().all(line => line.size <= width)
-      ending = round.ending else continue
+      ending = round.ending else {
+        minutes = puzzle.minutes - round.moves.size
+        expect shown.contains(if minutes == 0 { "\nThere's no time" } else { "\n{minutes} minute" })
+        expect section(shown, "Line  ")[0].contains("At halftime") == round.moves.is_empty()
+        continue
+      }
+
       expect section(shown, "The switch that mattered most was").join(" ")
         == story.explanation(round.grid, Attempt(round.grid, round.moves), puzzle.minutes)
       expect shown.contains("The grid holds.") == (ending == :won)
