@@ -71,7 +71,7 @@ pub fn Attempt.new(grid: Grid, moves: [Size]) -> Attempt {
     result.cascade.settled.closed[line] == is_closed_throughout(result.cascade, line)
   }
 
-  // A winner is never shown a trip or a blackout, and a loser always is.
+  // A win has no trip and no blackout, and a loss always has one.
   claim (result.ending == :won)
     == (result.cascade.trips.is_empty() and is_every_town_lit(grid, result.cascade.settled))
 

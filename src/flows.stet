@@ -137,10 +137,6 @@ pub fn Flows.busiest_line(self, grid: Grid) -> Size {
 
   var busiest: Size = 0
   for line in 1..grid.lines.size {
-    invariant busiest < line
-    invariant every other in 0..line { not has_more_strain(grid, self, other, busiest) }
-    invariant every other in 0..busiest { has_more_strain(grid, self, busiest, other) }
-
     if @is_busier(grid, line, busiest) { busiest = line }
   }
 

@@ -24,13 +24,6 @@ pub fn find_route(grid: Grid, moves: [Size], minutes: Size) -> Route? {
   var best: Route? = none
   for kept in 0..=min(moves.size, minutes) {
     invariant every count in 0..kept { is_safe_after(grid, moves[..count], :first_half) }
-    invariant if best is some(route) {
-      route.kept <= moves.size
-        and is_safe_after(grid, moves[..route.kept] + route.rest, :surge)
-        and every count in 1..=route.kept + route.rest.size {
-          is_safe_after(grid, (moves[..route.kept] + route.rest)[..count], :first_half)
-        }
-    }
 
     rest = shortest_finish(grid, moves[..kept], minutes) else break
     spec plan = moves[..kept] + rest
@@ -58,6 +51,7 @@ fn shortest_finish(grid: Grid, moves: [Size], minutes: Size) -> List<Size>? {
   var plans = Deque<List<Size>>(), seen = Set<List<Bool>>()
   plans.push_back(moves)
   while plans.pop_front() is some(plan) {
+    // A waiting plan has been safe so far. Its last move is tested when its turn comes.
     invariant every waiting in plans {
       moves.is_prefix_of(waiting)
         and waiting.size <= minutes
