@@ -12,8 +12,8 @@
   - After a win, it's the player's switch that would have been missed most.
   - After a failure before halftime, it's the switch that caused it.
   - After a failure in the surge, it's the first of these that exists: a switch whose replay wins;
-    the player's latest switch without which the first line to trip would have been fine; the switch
-    whose replay helps most; the first switch of a shortest win.
+    the player's latest switch without which the first line to trip would have been fine; the
+    switch whose replay helps most; the first switch of a shortest win.
   - Replays are ranked by how they end, then by the megawatts that go dark, then by peak strain.
 - **Is a line "fine" if it's over its limit, but another trips first and saves it?** No. To have
   been fine, it must also be within its limit as the kettles go on, which is the load that's quoted.

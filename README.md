@@ -15,24 +15,68 @@ Type a command on each line: `open AB`, `close BC`, `halftime`, `undo`, `hint`, 
     printf 'close BC\nhalftime\n' | tmp/main
 
 ## What's proved
-These hold for any grid, whenever the calculation finishes.
-- What enters a town or a junction is exactly what leaves it or is used there (src/flows.stet, on
-  the exact solver in src/equations.stet).
+These hold for any grid, whenever the calculation finishes. They stop at the numbers and verdicts
+that the game works out. Passing your commands on, and printing the answers, are only tested.
+
+**Flows** (src/flows.stet, src/fraction.stet, and the exact solver in src/equations.stet)
+- What enters a town or a junction is exactly what leaves it or is used there.
 - Power divides among the closed lines by resistance, and an open line carries none.
-- Only a line that's over its limit is reported to trip, and none is over when a chain of failures
-  ends. A chain opens just the lines that it reports (src/cascade.stet).
-- When a switch is blamed for a line that would have been fine, that line is closed and never trips
-  in the replay that leaves the switch alone (src/blame.stet). Putting that in words is only tested.
-- A plan is judged a win exactly when every town is supplied within line limits after each switch
-  and during the surge (src/attempt.stet).
-- A round's ending is always that verdict on its moves, even after an undo. The moves fit in the
-  time, and each changes just one line, which has a switch (src/round.stet, src/grid.stet).
+- A line's load is exact, and its percentage is its share of its limit, rounded up.
+
+**Chains of failures** (src/cascade.stet)
+- A chain begins with the switches that it's given. At each step, that period's power divides among
+  the lines that are still closed.
+- The lines that trip are exactly those that are furthest over their limits, in proportion. A chain
+  opens just the lines that it reports.
+- A chain can't go on forever, and no line is over its limit when it ends. The megawatts lost are
+  what the dark towns wanted.
+
+**Winning and losing** (src/attempt.stet). Here *safe* means that every town is supplied within
+line limits.
+- A plan wins exactly when the grid is safe after each switch and during the surge. It's lost before
+  halftime exactly when a switch leaves the grid unsafe, and then it stops at the first that does.
+- Its chain of failures is the one that its own moves set off, in the period when it ended. A win
+  has no trip and no blackout, and a loss always has one.
+
+**Rounds** (src/round.stet, src/grid.stet)
+- A move is accepted exactly when the round is in play, the line has a switch and a minute is left.
+  It changes just that line, and ends the round exactly when it leaves the grid unsafe.
+- A round that's in play has been safe after every move. The whistle can always blow then, and the
+  surge alone decides the round.
+- An undo takes back just the whistle if it has blown, and otherwise just the last move, and the
+  round is in play again. It's refused only if there's nothing to take back.
+- A refusal changes nothing, and a round's ending is always the verdict on its moves.
+
+**Hints** (src/search.stet)
+- The route behind a hint wins, fits in the time, and adds moves only on lines that have a switch.
+  That a route is found, and is the best one, is only tested.
+
+**Explanations** (src/blame.stet)
+- When a switch is blamed for a line that would have been fine, it's one that you threw, and the
+  replay that leaves it alone gets as far as the surge, and loses there. In that replay the line is
+  closed, is within its limit as the kettles go on, and never trips.
+- Any other replay either leaves the blamed switch alone, or throws it once more at the end.
+- A failure before halftime is blamed on the last move. If that "would have been safe after" another
+  switch, the grid is safe after each of the two, though there may be no time for both.
+
+## What's checked at run time
+The program stops, and gives no wrong answer, if a number overflows or the solver meets an equation
+that doesn't determine its unknown. It stops too if it needs a win for a hint or an explanation, and
+finds none. The tests show that none of these happens on the eight grids.
 
 ## What's only tested
+"Every position" means every round that can be reached on the eight grids, following just one order
+of any safe moves that could come in several. Other orders are tried at random, for hints and
+explanations.
 - Each of the eight grids starts safe, fails if it's left alone, and can be won in time. The
   calculation finishes, with no overflow, for every setting of their switches.
-- Which line trips first.
-- On the eight grids, playing out what an explanation supposes gives the loads, trips and blackouts
-  that it names, if there's time for the moves (src/explanations.tests).
-- Hints lead to a win, and the search agrees with trying every plan on small grids.
-- The choice of the switch that mattered most, the reading of commands, and all that's printed.
+- Each grid's printed loads, at the start and after a win, match numbers that were worked out apart
+  from this program (src/game.tests).
+- In every position, the table of loads, the map's lines, arrows and percentages, and the list of
+  trips and blackouts are read back, and agree with the proved flows (src/screen.tests).
+- In every position, the switch that mattered most is chosen as NOTES.md says. Playing out what its
+  explanation supposes gives the loads, trips and blackouts that it names, if there's time for the
+  moves (src/explanations.tests).
+- From every position, the hints win in as many steps as they say. The search agrees with trying
+  every plan on small grids.
+- The reading of commands, the list of solved grids and the rest of what's printed, by examples.
