@@ -205,6 +205,13 @@ test "when no replay helps, the explanation says which changes were tried" {
       + "more at the end would have helped, but closing EF begins a win in 2 moves."
 }
 
+test "a remedy says so if there was no minute for it" {
+  expect play(3, "open CD, close AD, open BD").starts_with("There's no time for another switch.")
+  expect explained(3, "open CD, open BD")
+    == "The switch that mattered most was BD. All was well until opening BD blacked out Diss. "
+      + "With one more minute, it would have been safe after closing AD."
+}
+
 type Step = throw_switch(pick: u8) | halftime | undo
 
 test "whatever the player has done, following the hints wins" (
