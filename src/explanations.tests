@@ -5,6 +5,7 @@ import ./game { GridNumber }
 import ./grid { Grid }
 import ./puzzle { Puzzle, puzzles }
 import ./reading { blanks }
+import ./round { Round }
 import ./samples { positions }
 import ./search { find_route }
 import ./story { explanation }
@@ -66,11 +67,9 @@ fn expect_replay(grid: Grid, played: Attempt, replay: Attempt, told: Str) {
   }
 }
 
-fn expect_true_explanation(puzzle: Puzzle, played: Attempt) {
-  grid = puzzle.grid
+// Checks the reason that an explanation gives, and returns the plan that it supposes.
+fn expect_true_reason(grid: Grid, played: Attempt, told: Str) -> List<Size> {
   moves = played.moves
-  whole = explanation(grid, played, puzzle.minutes)
-  told = whole.cut_text(". ").1 else panic("an explanation gives no reason")
   backfire = "_ would have been fine at _ MW, but _ raised that to _. "
     + "Just leaving _ alone wouldn't have saved the grid, though."
   no_help = "Neither leaving one switch alone nor throwing one more at the end "
@@ -84,24 +83,33 @@ fn expect_true_explanation(puzzle: Puzzle, played: Attempt) {
     expect replay.peak().closed[line] and not replay.peak().is_overloaded(grid, line)
     expect replay.cascade.trips.all(trip => not trip.lines.has(line))
     expect replayed_load == "{replay.peak().load(line)}" and load == "{played.peak().load(line)}"
+    replay.moves
   } else if blanks(told, "Had you left _ _, _") is some([name, setting, rest]) {
     switch = line_named(grid, name)
     expect setting == grid.lines[switch].switch.name
-    expect_replay(grid, played, play_without(grid, moves, switch), rest)
+    replay = play_without(grid, moves, switch)
+    expect_replay(grid, played, replay, rest)
+    replay.moves
   } else if blanks(told, "Had you _ _ _, _") is some([verb, name, timing, rest]) {
-    expect (timing == "just before halftime") == (moves.size < puzzle.minutes)
-    expect_replay(grid, played, play_on(grid, moves, "{verb} {name}"), rest)
+    expect timing is "just before halftime" | "with one more minute"
+    replay = play_on(grid, moves, "{verb} {name}")
+    expect_replay(grid, played, replay, rest)
+    replay.moves
   } else if blanks(told, "All was well until _ _ _._") is some([verb, name, damage, advice]) {
     expect_break(grid, played, "{verb} {name}", damage)
-    if blanks(advice, " It would have been safe after _.") is some([action]) {
+    if blanks(advice, " _ would have been safe after _.") is some([_, action]) {
       prepared = play_on(grid, moves[..moves.size - 1], action)
-      expect play_on(grid, prepared.moves, "{verb} {name}").ending != :failed_at_switch
+      replay = play_on(grid, prepared.moves, "{verb} {name}")
+      expect replay.ending != :failed_at_switch
+      replay.moves
     } else {
       expect advice == ""
       for other in grid.switches() {
         plan = moves[..moves.size - 1] + [other, line_named(grid, name)]
         expect Attempt(grid, plan).ending == :failed_at_switch
       }
+
+      moves
     }
   } else if blanks(told, no_help) is some([action, count, _]) {
     for switch in grid.switches() {
@@ -110,10 +118,26 @@ fn expect_true_explanation(puzzle: Puzzle, played: Attempt) {
     }
 
     move_count = count.to_int() else panic("a win's length isn't a number")
-    expect can_win(grid, play_on(grid, [], action).moves, move_count)
+    opening = play_on(grid, [], action).moves
+    expect can_win(grid, opening, move_count)
+    route = find_route(grid, opening, move_count) else panic("a win has no route")
+    opening + route.rest
   } else {
     panic("this test can't play out an explanation that's worded like that")
   }
+}
+
+fn expect_true_explanation(puzzle: Puzzle, played: Attempt) {
+  whole = explanation(puzzle.grid, played, puzzle.minutes)
+  told = whole.cut_text(". ").1 else panic("an explanation gives no reason")
+  plan = expect_true_reason(puzzle.grid, played, told)
+
+  // A real round accepts each move. It has an extra minute only if the words ask for one.
+  asks_for_a_minute = told.contains("one more minute")
+  var round = Round(puzzle.grid, puzzle.minutes + if asks_for_a_minute { 1 } else { 0 })
+  for line in plan { round.throw_switch(line) }
+
+  expect asks_for_a_minute == (plan.size > puzzle.minutes)
 }
 
 // By how they end, then by the megawatts that go dark, then by peak strain.
