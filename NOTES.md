@@ -17,9 +17,6 @@
   - Replays are ranked by how they end, then by the megawatts that go dark, then by peak strain.
 - **Is a line "fine" if it's over its limit, but another trips first and saves it?** No. To have
   been fine, it must also be within its limit as the kettles go on, which is the load that's quoted.
-- **Should "It would have been safe after closing BC" say when there was no minute to spare?** It
-  doesn't. It's true of the grid, but if the last minute's move broke the grid, there's no time to
-  put another move before it.
 
 ## Rules that must always hold
 1. No power appears or vanishes: what enters each place is exactly what leaves it or is used there.
@@ -37,6 +34,7 @@
 - A line that is exactly at its limit holds.
 - Any trip loses the round, even if every town stays lit.
 - Halftime comes only when the player asks for it, even if no minutes are left.
+- An explanation says "with one more minute" exactly when there was no time for what it supposes.
 - Only a grid with no moves made shows a forecast of its halftime loads.
 - A refused command costs no time. Undo and hints are free. After halftime, the first undo takes
   back just the whistle.

@@ -75,8 +75,8 @@ explanations.
 - In every position, the table of loads, the map's lines, arrows and percentages, and the list of
   trips and blackouts are read back, and agree with the proved flows (src/screen.tests).
 - In every position, the switch that mattered most is chosen as NOTES.md says. Playing out what its
-  explanation supposes gives the loads, trips and blackouts that it names, if there's time for the
-  moves (src/explanations.tests).
+  explanation supposes gives the loads, trips and blackouts that it names. A round accepts those
+  moves, and needs one more minute exactly when the explanation says so (src/explanations.tests).
 - From every position, the hints win in as many steps as they say. The search agrees with trying
   every plan on small grids.
 - The reading of commands, the list of solved grids and the rest of what's printed, by examples.

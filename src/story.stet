@@ -34,7 +34,7 @@ pub fn chain_of_failures(grid: Grid, cascade: Cascade) -> List<Text> {
 pub fn explanation(grid: Grid, attempt: Attempt, minutes: Size) -> Text {
   blame = Blame(grid, attempt, minutes)
   why = match blame.reason {
-    :broke_the_grid(safe_after) => explain_break(grid, attempt, safe_after)
+    :broke_the_grid(safe_after) => explain_break(grid, attempt, safe_after, minutes)
     :changes_the_ending(replay) => explain_replay(grid, attempt, blame.switch, replay, minutes)
     :backfired(replay) => explain_backfire(grid, attempt, blame.switch, replay)
     :begins_a_win(move_count) =>
@@ -46,10 +46,12 @@ pub fn explanation(grid: Grid, attempt: Attempt, minutes: Size) -> Text {
   "The switch that mattered most was {grid.line_name(blame.switch)}. {why}"
 }
 
-fn explain_break(grid: Grid, attempt: Attempt, safe_after: Size?) -> Text {
+fn explain_break(grid: Grid, attempt: Attempt, safe_after: Size?, minutes: Size) -> Text {
   what = "All was well until {doing_last(grid, attempt)} {damage(grid, attempt.cascade)}."
   other = safe_after else return what
-  "{what} It would have been safe after {doing(grid, attempt.moves[..attempt.moves.size - 1], other)}."
+  remedy = doing(grid, attempt.moves[..attempt.moves.size - 1], other)
+  supposing = if attempt.moves.size < minutes { "It" } else { "With one more minute, it" }
+  "{what} {supposing} would have been safe after {remedy}."
 }
 
 fn explain_backfire(grid: Grid, attempt: Attempt, switch: Size, replay: Attempt) -> Text {
