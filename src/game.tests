@@ -39,6 +39,11 @@ test "a command that's refused says why, and changes nothing" {
   expect game == Game(1)
 }
 
+test "the last grid doesn't offer a next one" {
+  expect play(8, "halftime, next") == "The grids run from 1 to 8."
+  expect play(8, "halftime, open BF") == "This round is over. Type undo, restart or grids."
+}
+
 test "time runs out, and a restart gives it back" {
   expect play(1, "bc, bc, bc") == "There's no time for another switch. Type halftime, or undo."
   expect play(1, "bc, bc, restart") == play(1, "look")
