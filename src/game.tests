@@ -284,6 +284,47 @@ test "from every position, the hints win in as many steps as they say" {
   }
 }
 
+// The commands that a reply names after "type", as in "Type undo or restart."
+fn suggestions(reply: Str) -> List<Text> {
+  plain = reply.lower_ascii().replace(",", "").replace(".", "")
+  advice = plain.cut_text("type ").1 else return []
+
+  // A word of two letters, such as "or", would be read as a line's name.
+  advice.words()
+    .filter(word => word.size > 2 and command.parse(word) is not none)
+    .map(word => copy word)
+}
+
+// The command changes the game, or shows the list that it's for.
+fn is_accepted(game: Game, typed: Str) -> Bool {
+  var after = copy game
+  reply = after.respond(typed)
+  after != game or reply == :say(instructions()) or reply == :say(game.grid_list())
+}
+
+test "on every grid, a command that the game suggests is one that it accepts" {
+  set_time_limit(120s)
+  number: GridNumber = each(1..=puzzles.size)
+  puzzle = puzzles[number - 1]
+  move = puzzle.grid.line_name(puzzle.grid.switches()[0])
+
+  // This tries one round for each time on the clock and each ending.
+  var seen = Set<(Int, Ending?)>(), suggested = Set<Text>()
+  for round in positions(puzzle) {
+    if not seen.add((round.moves.size, round.ending)) { continue }
+    for typed in "{move} halftime undo look next brew".words() {
+      var game = Game { number, round }
+      :say(reply) = game.respond(typed) else panic("the game ended")
+      for suggestion in suggestions(reply) {
+        expect is_accepted(game, suggestion)
+        suggested.add(suggestion)
+      }
+    }
+  }
+
+  expect ["halftime", "undo", "restart", "help"].all(typed => suggested.has(typed))
+}
+
 test "any line gets a reply that's safe to print" (typed: Text) {
   var game = Game(1)
   :say(reply) = game.respond(each("", "open ", "close ", "grid ") + typed) else return
