@@ -123,6 +123,7 @@ fn Game.switch_list(self) -> Text {
 
 fn Game.explain(self, refusal: Refusal) -> Text {
   match refusal {
+    :round_is_over if @number == puzzles.size => "This round is over. Type undo, restart or grids."
     :round_is_over => "This round is over. Type undo, restart or next."
     :no_switch => "That line has no switch. {@switch_list()}"
     :out_of_time => screen.time_left(@round)
