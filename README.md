@@ -57,7 +57,9 @@ line limits.
   closed, is within its limit as the kettles go on, and never trips.
 - Any other replay either leaves the blamed switch alone, or throws it once more at the end.
 - A failure before halftime is blamed on the last move. If that "would have been safe after" another
-  switch, the grid is safe after each of the two, though there may be no time for both.
+  switch, the grid is safe after each of the two, though there may be no time for both. Saying so
+  when there isn't is only tested.
+- The line that's blamed, or offered as a remedy, is one that you threw or one that has a switch.
 
 ## What's checked at run time
 The program stops, and gives no wrong answer, if a number overflows or the solver meets an equation

@@ -54,6 +54,10 @@ pub fn Blame.new(grid: Grid, attempt: Attempt, minutes: Size) -> Blame {
       and is_safe_after(grid, earlier + [other, result.switch], :first_half)
   }
 
+  // The player is never told to throw a switch that isn't there.
+  claim attempt.moves.has(result.switch) or grid.lines[result.switch].switch != :fixed
+  claim if result.reason is :broke_the_grid(some(other)) { grid.lines[other].switch != :fixed }
+
   match attempt.ending {
     :won => most_needed(grid, attempt)
     :failed_in_surge => {
