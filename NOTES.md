@@ -1,6 +1,15 @@
 # Notes
 
 ## Open questions about the spec
+- **Should "closing EF begins a win in 2 moves" say that it means after a restart?** It doesn't, and
+  the words are the owner's. On grid 4, after `open BC` and `halftime`, someone who takes back just
+  the whistle and closes EF can't win from there. Adding "from the start" would settle it.
+- **Should a remedy lead to a win, where one does?** It's just the first switch that makes the move
+  safe. On grid 4, `open AB` "would have been safe after opening BE", which leaves too little time
+  to win. Closing EF would have made it safe too, and wins.
+- **May a move that's on the way to a win be blamed for an early whistle?** It may, since a replay
+  changes just one switch. On grid 8, `halftime` after the hinted `close GJ` and `close FJ` blames
+  FJ. The game could instead name the next move, when there was still time to win.
 - **Do stations have limits too?** A solution is defined by line limits alone, so they don't. All
   stations push equally hard, and resistance decides how much each one supplies.
 - **Does "a few switches" count the switches or the moves?** Both. Only some lines have a switch,

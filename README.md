@@ -78,7 +78,8 @@ explanations.
   trips and blackouts are read back, and agree with the proved flows (src/screen.tests).
 - In every position, the switch that mattered most is chosen as NOTES.md says. Playing out what its
   explanation supposes gives the loads, trips and blackouts that it names. A round accepts those
-  moves, and needs one more minute exactly when the explanation says so (src/explanations.tests).
+  moves, and needs one more minute exactly when the explanation says so. A switch that "begins a
+  win" is played from a restart (src/explanations.tests).
 - From every position, the hints win in as many steps as they say. The search agrees with trying
   every plan on small grids.
 - The reading of commands, the list of solved grids and the rest of what's printed, by examples.
