@@ -57,8 +57,8 @@ line limits.
   closed, is within its limit as the kettles go on, and never trips.
 - Any other replay either leaves the blamed switch alone, or throws it once more at the end.
 - A failure before halftime is blamed on the last move. If that "would have been safe after" another
-  switch, the grid is safe after each of the two, though there may be no time for both. Saying so
-  when there isn't is only tested.
+  switch, the grid is safe after each of the two. That the game says when there was no time for both
+  is only tested.
 - The line that's blamed, or offered as a remedy, is one that you threw or one that has a switch.
 
 ## What's checked at run time
