@@ -10,22 +10,6 @@
 - **May a move that's on the way to a win be blamed for an early whistle?** It may, since a replay
   changes just one switch. On grid 8, `halftime` after the hinted `close GJ` and `close FJ` blames
   FJ. The game could instead name the next move, when there was still time to win.
-- **Do stations have limits too?** A solution is defined by line limits alone, so they don't. All
-  stations push equally hard, and resistance decides how much each one supplies.
-- **Does "a few switches" count the switches or the moves?** Both. Only some lines have a switch,
-  and each grid allows a few moves, of one minute each, before halftime.
-- **Which line fails first?** The one that is furthest over its limit, in proportion. Lines that tie
-  trip together. Power then divides again, which may save or doom the others.
-- **What does "mattered most" mean?** The game replays the round with one switch left alone, or
-  thrown once more at the end.
-  - After a win, it's the player's switch that would have been missed most.
-  - After a failure before halftime, it's the switch that caused it.
-  - After a failure in the surge, it's the first of these that exists: a switch whose replay wins;
-    the player's latest switch without which the first line to trip would have been fine; the
-    switch whose replay helps most; the first switch of a shortest win.
-  - Replays are ranked by how they end, then by the megawatts that go dark, then by peak strain.
-- **Is a line "fine" if it's over its limit, but another trips first and saves it?** No. To have
-  been fine, it must also be within its limit as the kettles go on, which is the load that's quoted.
 
 ## Rules that must always hold
 1. No power appears or vanishes: what enters each place is exactly what leaves it or is used there.
@@ -40,9 +24,23 @@
    end of the chain of failures.
 
 ## Other rules
+- Stations have no limits. All push equally hard, and resistance decides how much each one supplies.
+- Only some lines have a switch, and each grid allows a few moves, of one minute each.
 - A line that is exactly at its limit holds.
+- The line that's furthest over its limit, in proportion, trips first, and lines that tie trip
+  together. Power then divides again, which may save or doom the others.
 - Any trip loses the round, even if every town stays lit.
 - Halftime comes only when the player asks for it, even if no minutes are left.
+- To find the switch that "mattered most", the game replays the round with one switch left alone, or
+  thrown once more at the end.
+  - After a win, it's the player's switch that would have been missed most.
+  - After a failure before halftime, it's the switch that caused it.
+  - After a failure in the surge, it's the first of these that exists: a switch whose replay wins;
+    the player's latest switch without which the first line to trip would have been fine; the
+    switch whose replay helps most; the first switch of a shortest win.
+  - Replays are ranked by how they end, then by the megawatts that go dark, then by peak strain.
+- A line that's over its limit, and only saved by another's trip, isn't "fine". It must be within
+  its limit as the kettles go on, which is the load that's quoted.
 - An explanation says "with one more minute" exactly when there was no time for what it supposes.
 - Only a grid with no moves made shows a forecast of its halftime loads.
 - A refused command costs no time. Undo and hints are free. After halftime, the first undo takes
