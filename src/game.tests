@@ -210,6 +210,35 @@ test "when no replay helps, the explanation says which changes were tried" {
       + "more at the end would have helped, but closing EF begins a win in 2 moves."
 }
 
+test "an early whistle is explained by the move that a hint would have given" {
+  expect play(8, "close GJ, close FJ, halftime, undo, hint")
+    == "You're 4 switches from a win. Try: open FG"
+  expect explained(8, "close GJ, close FJ, halftime")
+    == "The switch that mattered most was FG. You called halftime too soon. "
+      + "You were 4 moves from a win, beginning with opening FG."
+  expect explained(7, "halftime")
+    == "The switch that mattered most was BE. You called halftime too soon. "
+      + "You were 4 moves from a win, beginning with closing BE."
+}
+
+test "a switch whose replay wins comes before an early whistle" {
+  expect explained(4, "close EF, halftime")
+    == "The switch that mattered most was AB. Had you opened AB just before halftime, "
+      + "the kettles would have put 10 10/23 MW on BC instead of 15 45/53, against its limit of "
+      + "15. The grid would have held."
+}
+
+test "a whistle isn't early if the minutes left were too few to win" {
+  expect explained(4, "close EF, open EF, halftime")
+    == "The switch that mattered most was EF. Had you closed EF just before halftime, "
+      + "the towns would have lost 60 MW instead of 90, though the surge would still "
+      + "have tripped BC and CF, and blacked out Crewe."
+  expect explained(7, "close BE, close AD, close FH, halftime")
+    == "The switch that mattered most was DG. Had you opened DG just before halftime, "
+      + "the towns would have lost 60 MW instead of 115, though the surge would still "
+      + "have tripped AB, FH, BE and EF, and blacked out Bury, Chard and Filey."
+}
+
 test "a remedy says so if there was no minute for it" {
   expect play(3, "open CD, close AD, open BD").starts_with("There's no time for another switch.")
   expect explained(3, "open CD, open BD")
