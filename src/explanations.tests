@@ -127,7 +127,8 @@ fn expect_true_reason(grid: Grid, played: Attempt, told: Str) -> List<Size> {
   }
 }
 
-fn expect_true_explanation(puzzle: Puzzle, played: Attempt) {
+// Returns the plan that it supposes.
+fn expect_true_explanation(puzzle: Puzzle, played: Attempt) -> List<Size> {
   whole = explanation(puzzle.grid, played, puzzle.minutes)
   told = whole.cut_text(". ").1 else panic("an explanation gives no reason")
   plan = expect_true_reason(puzzle.grid, played, told)
@@ -138,6 +139,7 @@ fn expect_true_explanation(puzzle: Puzzle, played: Attempt) {
   for line in plan { round.throw_switch(line) }
 
   expect asks_for_a_minute == (plan.size > puzzle.minutes)
+  plan
 }
 
 // By how they end, then by the megawatts that go dark, then by peak strain.
@@ -159,7 +161,7 @@ fn can_win(grid: Grid, moves: [Size], move_count: Size) -> Bool {
 fn explore(puzzle: Puzzle, moves: [Size], edit seen: Set<List<Size>>) {
   is_safe = is_safe_after(puzzle.grid, moves, :first_half)
   if is_safe and not seen.add(moves.sorted()) { return }
-  expect_true_explanation(puzzle, Attempt(puzzle.grid, moves))
+  _ = expect_true_explanation(puzzle, Attempt(puzzle.grid, moves))
   if not is_safe or moves.size == puzzle.minutes { return }
   for switch in puzzle.grid.switches() { explore(puzzle, moves + [switch], edit seen) }
 }
@@ -182,7 +184,7 @@ test "an explanation is true whatever the order of the moves" (
   var moves = List<Size>()
   for pick in picks {
     played = Attempt(puzzle.grid, (copy moves) + [switches[Int(pick) % switches.size]])
-    expect_true_explanation(puzzle, played)
+    _ = expect_true_explanation(puzzle, played)
 
     // The player takes back a move that broke the grid, or that used the last minute.
     if played.ending != :failed_at_switch and played.moves.size < puzzle.minutes {
@@ -242,4 +244,44 @@ test "in every position, the switch that's named is the one that mattered most" 
       }
     }
   }
+}
+
+// Many plans leave the same lines closed at the same time, so each such pair is tried just once.
+type KnownWins = Map<(List<Bool>, Int), Int?>
+
+// The fewest further moves that win in time after these, of which all but the last must be safe.
+// It tries every move, and shares nothing with the game's search.
+fn moves_to_win(puzzle: Puzzle, moves: [Size], edit known: KnownWins) -> Int? {
+  grid = puzzle.grid
+  key = (grid.closed_after(moves), Int(moves.size))
+  if known.has(key) { return known[key] }
+
+  var counts = List<Int>()
+  if moves.size <= puzzle.minutes and is_safe_after(grid, moves, :first_half) {
+    if is_safe_after(grid, moves, :surge) { counts.push(0) }
+    for switch in grid.switches() {
+      if moves_to_win(puzzle, moves + [switch], edit known) is some(count) {
+        counts.push(count + 1)
+      }
+    }
+  }
+
+  known[key] = counts.min()
+  counts.min()
+}
+
+test "whenever I call halftime and lose with time left to win, the explanation points to a win" {
+  set_time_limit(120s)
+  puzzle = puzzles[each(0..puzzles.size)]
+  grid = puzzle.grid
+  var known: KnownWins = Map(), early_count = 0
+  for round in positions(puzzle) {
+    if round.ending != :failed_in_surge { continue }
+    if moves_to_win(puzzle, round.moves, edit known) is none { continue }
+    plan = expect_true_explanation(puzzle, Attempt(grid, round.moves))
+    expect plan.size <= puzzle.minutes and Attempt(grid, plan).ending == :won
+    early_count += 1
+  }
+
+  expect early_count > 0
 }
