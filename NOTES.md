@@ -7,9 +7,6 @@
 - **Should a remedy lead to a win, where one does?** It's just the first switch that makes the move
   safe. On grid 4, `open AB` "would have been safe after opening BE", which leaves too little time
   to win. Closing EF would have made it safe too, and wins.
-- **May a move that's on the way to a win be blamed for an early whistle?** It may, since a replay
-  changes just one switch. On grid 8, `halftime` after the hinted `close GJ` and `close FJ` blames
-  FJ. The game could instead name the next move, when there was still time to win.
 
 ## Rules that must always hold
 1. No power appears or vanishes: what enters each place is exactly what leaves it or is used there.
@@ -22,6 +19,7 @@
    happens is what it told me would happen.
 7. A line that I'm told would have been fine is closed in that replay and never trips, right to the
    end of the chain of failures.
+8. If I call halftime and lose while I still had time to win, the explanation points to a win.
 
 ## Other rules
 - Stations have no limits. All push equally hard, and resistance decides how much each one supplies.
@@ -36,11 +34,13 @@
   - After a win, it's the player's switch that would have been missed most.
   - After a failure before halftime, it's the switch that caused it.
   - After a failure in the surge, it's the first of these that exists: a switch whose replay wins;
-    the player's latest switch without which the first line to trip would have been fine; the
-    switch whose replay helps most; the first switch of a shortest win.
+    the move that `hint` would have given before the whistle, if there was still time to win; the
+    player's latest switch without which the first line to trip would have been fine; the switch
+    whose replay helps most; the first switch of a shortest win.
   - Replays are ranked by how they end, then by the megawatts that go dark, then by peak strain.
 - A line that's over its limit, and only saved by another's trip, isn't "fine". It must be within
   its limit as the kettles go on, which is the load that's quoted.
+- There's "time to win" if the minutes left are enough, with no move taken back.
 - An explanation says "with one more minute" exactly when there was no time for what it supposes.
 - Only a grid with no moves made shows a forecast of its halftime loads.
 - A refused command costs no time. Undo and hints are free. After halftime, the first undo takes

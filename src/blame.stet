@@ -4,7 +4,7 @@ import ./cascade { is_closed_throughout }
 import ./flows { is_over_limit }
 import ./fraction { Fraction }
 import ./grid { Grid }
-import ./search { find_route }
+import ./search { find_route, shortest_finish }
 
 pub data Blame { switch: Size, reason: Reason }
 
@@ -13,6 +13,8 @@ pub type Reason =
   | broke_the_grid(safe_after: Size?)
   // The replay either leaves it alone throughout, or throws it once more at the end.
   | changes_the_ending(replay: Attempt)
+  // There was still time to win, and the shortest way from there begins with it.
+  | whistled_too_soon(move_count: Size)
   // The first line to trip is fine in the replay that leaves this switch alone, though that loses
   // too.
   | backfired(replay: Attempt)
@@ -21,6 +23,8 @@ pub type Reason =
 
 // The grid must need a change, and be winnable within `minutes` moves.
 pub fn Blame.new(grid: Grid, attempt: Attempt, minutes: Size) -> Blame {
+  require attempt.moves.size <= minutes
+
   // A switch that backfired is one that the player threw. Without it they'd still have reached the
   // surge, and lost there.
   claim if result.reason is :backfired(replay) {
@@ -43,6 +47,24 @@ pub fn Blame.new(grid: Grid, attempt: Attempt, minutes: Size) -> Blame {
   claim if result.reason is :changes_the_ending(replay) {
     replay == Attempt(grid, leaving_alone(attempt.moves, result.switch))
       or replay == Attempt(grid, attempt.moves + [result.switch])
+  }
+
+  // If the search can still win from where the surge was lost, the player is pointed to a win.
+  claim if attempt.ending == :failed_in_surge
+      and not is_safe_after(grid, attempt.moves, :surge)
+      and shortest_finish(grid, attempt.moves, minutes) is not none {
+    result.reason is :whistled_too_soon(_)
+      or (result.reason is :changes_the_ending(replay)
+        and replay.ending == :won
+        and replay.moves.size <= minutes)
+  }
+
+  // A whistle is too soon only if that many more moves, beginning with that switch, win in time.
+  claim if result.reason is :whistled_too_soon(move_count) {
+    attempt.ending == :failed_in_surge
+      and shortest_finish(grid, attempt.moves, minutes) is some(rest)
+      and rest.first() == result.switch
+      and rest.size == move_count
   }
 
   // A failure before halftime is put down to the last move, and any remedy is safe at both steps.
@@ -68,7 +90,10 @@ pub fn Blame.new(grid: Grid, attempt: Attempt, minutes: Size) -> Blame {
         return blame
       }
 
-      backfire(grid, attempt) else missed else first_of_a_win(grid, minutes)
+      next_of_a_win(grid, attempt.moves, minutes)
+        else backfire(grid, attempt)
+        else missed
+        else first_of_a_win(grid, minutes)
     }
     :failed_at_switch => last_thrown(grid, attempt.moves)
   }
@@ -106,6 +131,12 @@ fn most_missed(grid: Grid, attempt: Attempt) -> Blame? {
   }
 
   Blame { switch: try switch, reason: :changes_the_ending(best) }
+}
+
+// The move that a hint would give, if there's still time to win after these.
+fn next_of_a_win(grid: Grid, moves: [Size], minutes: Size) -> Blame? {
+  rest = try shortest_finish(grid, moves, minutes)
+  Blame { switch: rest[0], reason: :whistled_too_soon(rest.size) }
 }
 
 // The player's latest switch that overloaded a line which was fine, and so began the failures.

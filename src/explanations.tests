@@ -25,6 +25,15 @@ fn play_without(grid: Grid, moves: [Size], switch: Size) -> Attempt {
   Attempt(grid, moves.filter(move => move != switch))
 }
 
+// Plays on to a win, which has to take just `count` more moves, beginning with this action.
+fn play_to_win(grid: Grid, moves: [Size], action: Str, count: Str) -> List<Size> {
+  move_count = moves.size + (count.to_int() else panic("a win's length isn't a number"))
+  opening = play_on(grid, moves, action).moves
+  expect can_win(grid, opening, move_count)
+  route = find_route(grid, opening, move_count) else panic("a win has no route")
+  opening + route.rest
+}
+
 // The words, such as "tripped AB and blacked out Bray", name all of the damage and no more.
 fn expect_damage(grid: Grid, played: Attempt, told: Str) {
   tripped = played.cascade.trips.flat_map(trip => trip.lines).map(line => grid.line_name(line))
@@ -72,6 +81,7 @@ fn expect_true_reason(grid: Grid, played: Attempt, told: Str) -> List<Size> {
   moves = played.moves
   backfire = "_ would have been fine at _ MW, but _ raised that to _. "
     + "Just leaving _ alone wouldn't have saved the grid, though."
+  too_soon = "You called halftime too soon. You were _ _ from a win, beginning with _."
   no_help = "Neither leaving one switch alone nor throwing one more at the end "
     + "would have helped, but _ begins a win in _ _."
   if blanks(told, backfire) is some([name, replayed_load, action, load, switch]) {
@@ -111,17 +121,16 @@ fn expect_true_reason(grid: Grid, played: Attempt, told: Str) -> List<Size> {
 
       moves
     }
+  } else if blanks(told, too_soon) is some([count, _, action]) {
+    expect played.ending == :failed_in_surge
+    play_to_win(grid, moves, action, count)
   } else if blanks(told, no_help) is some([action, count, _]) {
     for switch in grid.switches() {
       expect not is_better(grid, play_without(grid, moves, switch), played)
       expect not is_better(grid, Attempt(grid, (copy moves) + [switch]), played)
     }
 
-    move_count = count.to_int() else panic("a win's length isn't a number")
-    opening = play_on(grid, [], action).moves
-    expect can_win(grid, opening, move_count)
-    route = find_route(grid, opening, move_count) else panic("a win has no route")
-    opening + route.rest
+    play_to_win(grid, [], action, count)
   } else {
     panic("this test can't play out an explanation that's worded like that")
   }
@@ -204,11 +213,21 @@ fn has_backfired(grid: Grid, played: Attempt, switch: Size) -> Bool {
 }
 
 // This follows the order of preference in NOTES.md.
-fn expect_right_blame_for_surge(grid: Grid, played: Attempt, blame: Blame) {
+fn expect_right_blame_for_surge(
+  puzzle: Puzzle,
+  played: Attempt,
+  blame: Blame,
+  edit known: KnownWins,
+) {
+  grid = puzzle.grid
   replays = grid.switches().map(switch => play_without(grid, played.moves, switch))
     + grid.switches().map(switch => Attempt(grid, (copy played.moves) + [switch]))
   could_win = replays.any(replay => replay.ending == :won)
-  if not could_win and played.moves.any(switch => has_backfired(grid, played, switch)) {
+  if not could_win and moves_to_win(puzzle, played.moves, edit known) is some(move_count) {
+    hinted = find_route(grid, played.moves, puzzle.minutes) else panic("a win has no route")
+    expect hinted.kept == played.moves.size and hinted.rest.size == move_count
+    expect blame == Blame { switch: hinted.rest[0], reason: :whistled_too_soon(move_count) }
+  } else if not could_win and played.moves.any(switch => has_backfired(grid, played, switch)) {
     expect blame.reason is :backfired(_)
     expect blame.switch == played.moves.last_where(switch => has_backfired(grid, played, switch))
   } else if replays.any(replay => is_better(grid, replay, played)) {
@@ -225,6 +244,7 @@ test "in every position, the switch that's named is the one that mattered most" 
   set_time_limit(120s)
   for puzzle in puzzles {
     grid = puzzle.grid
+    var known: KnownWins = Map()
     for round in positions(puzzle) {
       ending = round.ending else continue
       played = Attempt(grid, round.moves)
@@ -233,7 +253,7 @@ test "in every position, the switch that's named is the one that mattered most" 
         .starts_with("The switch that mattered most was {grid.line_name(blame.switch)}. ")
       match ending {
         :failed_at_switch => expect blame.switch == round.moves.last()
-        :failed_in_surge => expect_right_blame_for_surge(grid, played, blame)
+        :failed_in_surge => expect_right_blame_for_surge(puzzle, played, blame, edit known)
         :won => {
           missed = play_without(grid, round.moves, blame.switch)
           expect missed.ending != :won

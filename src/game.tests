@@ -174,12 +174,13 @@ test "a line that would have tripped later in the chain isn't called fine" {
       + "would still have tripped BD and BC, and blacked out Corby and Diss."
 }
 
+// Each round wastes two minutes first, or it would be explained as an early whistle.
 test "a hinted move isn't blamed for a line that was doomed anyway" {
-  expect explained(6, "close GH, open DH, halftime")
+  expect explained(6, "close GH, open GH, close GH, open DH, halftime")
     == "The switch that mattered most was FG. Had you opened FG just before halftime, "
       + "the kettles would have put 8 MW on BF instead of 21 13/47, against its limit of "
       + "15. The surge would still have tripped AE, BF and EF, and blacked out Eton."
-  expect explained(7, "close BE, close AD, halftime")
+  expect explained(7, "close BE, open BE, close BE, close AD, halftime")
     == "The switch that mattered most was DG. Had you opened DG just before halftime, "
       + "the towns would have lost 60 MW instead of 115, though the surge would still "
       + "have tripped AB, BE and EF, and blacked out Bury, Chard and Filey."
@@ -219,6 +220,12 @@ test "an early whistle is explained by the move that a hint would have given" {
   expect explained(7, "halftime")
     == "The switch that mattered most was BE. You called halftime too soon. "
       + "You were 4 moves from a win, beginning with closing BE."
+  expect explained(6, "close GH, open DH, halftime")
+    == "The switch that mattered most was FG. You called halftime too soon. "
+      + "You were 2 moves from a win, beginning with opening FG."
+  expect explained(7, "close BE, close AD, halftime")
+    == "The switch that mattered most was DG. You called halftime too soon. "
+      + "You were 2 moves from a win, beginning with opening DG."
 }
 
 test "a switch whose replay wins comes before an early whistle" {

@@ -34,8 +34,9 @@ pub fn find_route(grid: Grid, moves: [Size], minutes: Size) -> Route? {
   best
 }
 
-// Searches breadth first, through the settings of the switches that are safe in the first half.
-fn shortest_finish(grid: Grid, moves: [Size], minutes: Size) -> List<Size>? {
+// The fewest further moves that win after these, with none taken back and `minutes` moves in all.
+// It searches breadth first, through the settings of the switches that are safe in the first half.
+pub fn shortest_finish(grid: Grid, moves: [Size], minutes: Size) -> List<Size>? {
   require moves.size <= minutes
   claim if result is some(rest) {
     moves.size + rest.size <= minutes

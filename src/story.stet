@@ -36,6 +36,9 @@ pub fn explanation(grid: Grid, attempt: Attempt, minutes: Size) -> Text {
   why = match blame.reason {
     :broke_the_grid(safe_after) => explain_break(grid, attempt, safe_after, minutes)
     :changes_the_ending(replay) => explain_replay(grid, attempt, blame.switch, replay, minutes)
+    :whistled_too_soon(move_count) =>
+      "You called halftime too soon. You were {move_count.with_noun("move", "moves")} from a win, "
+        + "beginning with {doing(grid, attempt.moves, blame.switch)}."
     :backfired(replay) => explain_backfire(grid, attempt, blame.switch, replay)
     :begins_a_win(move_count) =>
       "Neither leaving one switch alone nor throwing one more at the end would have helped, "

@@ -70,7 +70,9 @@ test "explains how connecting a line overloaded one that was fine" {
 
 test "a switch that would only have shrunk the blackout is explained by that" {
   grid = puzzles[4].grid
-  expect explanation(grid, Attempt(grid, []), 4).contains(
+
+  // Throwing DF twice leaves the grid as it began, with too little time to win.
+  expect explanation(grid, Attempt(grid, [6, 6]), 4).contains(
     "Had you opened DE just before halftime, the towns would have lost 100 MW instead of 145, though"
   )
 }
