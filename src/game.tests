@@ -253,6 +253,15 @@ test "a remedy says so if there was no minute for it" {
       + "With one more minute, it would have been safe after closing AD."
 }
 
+test "a remedy that leaves time to win is offered before one that doesn't" {
+  expect explained(4, "open AB")
+    == "The switch that mattered most was AB. All was well until opening AB tripped DE and BC, "
+      + "and blacked out Bude and Epsom. It would have been safe after closing EF."
+  expect explained(7, "close BE, close AD, open BE")
+    == "The switch that mattered most was BE. All was well until opening BE tripped DE. "
+      + "It would have been safe after opening DG."
+}
+
 type Step = throw_switch(pick: u8) | halftime | undo
 
 test "whatever the player has done, following the hints wins" (
