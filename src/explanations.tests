@@ -305,3 +305,23 @@ test "whenever I call halftime and lose with time left to win, the explanation p
 
   expect early_count > 0
 }
+
+test "a remedy is the first that leaves time to win, or else the first that's safe" {
+  set_time_limit(120s)
+  puzzle = puzzles[each(0..puzzles.size)]
+  grid = puzzle.grid
+  var known: KnownWins = Map()
+  for round in positions(puzzle) {
+    if round.ending != :failed_at_switch { continue }
+    earlier = round.moves[..round.moves.size - 1]
+    move = round.moves[earlier.size]
+    safe = grid.switches()
+      .filter(other => Attempt(grid, earlier + [other, move]).ending != :failed_at_switch)
+    winning =
+      safe.filter(other => moves_to_win(puzzle, earlier + [other, move], edit known) is not none)
+
+    told = explanation(grid, Attempt(grid, round.moves), puzzle.minutes)
+    offered = blanks(told, "_ safe after _ _.").map(words => line_named(grid, words[2]))
+    expect offered == (winning.first() else safe.first())
+  }
+}
