@@ -4,9 +4,6 @@
 - **Should "closing EF begins a win in 2 moves" say that it means after a restart?** It doesn't, and
   the words are the owner's. On grid 4, after `open BC` and `halftime`, someone who takes back just
   the whistle and closes EF can't win from there. Adding "from the start" would settle it.
-- **Should a remedy lead to a win, where one does?** It's just the first switch that makes the move
-  safe. On grid 4, `open AB` "would have been safe after opening BE", which leaves too little time
-  to win. Closing EF would have made it safe too, and wins.
 
 ## Rules that must always hold
 1. No power appears or vanishes: what enters each place is exactly what leaves it or is used there.
@@ -20,6 +17,7 @@
 7. A line that I'm told would have been fine is closed in that replay and never trips, right to the
    end of the chain of failures.
 8. If I call halftime and lose while I still had time to win, the explanation points to a win.
+9. If any remedy for my failed move leaves time to win, the one that I'm offered does.
 
 ## Other rules
 - Stations have no limits. All push equally hard, and resistance decides how much each one supplies.
@@ -41,6 +39,9 @@
 - A line that's over its limit, and only saved by another's trip, isn't "fine". It must be within
   its limit as the kettles go on, which is the load that's quoted.
 - There's "time to win" if the minutes left are enough, with no move taken back.
+- A remedy is a switch that would have made a failed move safe. The one that's offered is the first,
+  in the table of lines, that leaves time to win after the earlier moves, the remedy and that move.
+  If none does, it's the first that's safe.
 - An explanation says "with one more minute" exactly when there was no time for what it supposes.
 - Only a grid with no moves made shows a forecast of its halftime loads.
 - A refused command costs no time. Undo and hints are free. After halftime, the first undo takes

@@ -76,6 +76,19 @@ pub fn Blame.new(grid: Grid, attempt: Attempt, minutes: Size) -> Blame {
       and is_safe_after(grid, earlier + [other, result.switch], :first_half)
   }
 
+  // If the search can win in time after any remedy, it can after the one that's offered.
+  claim if result.reason is :broke_the_grid(offered) {
+    earlier = attempt.moves[..attempt.moves.size - 1]
+    every other in grid.switches() {
+      if attempt.moves.size < minutes
+          and is_safe_after(grid, earlier + [other], :first_half)
+          and shortest_finish(grid, earlier + [other, result.switch], minutes) is not none {
+        offered is some(remedy)
+          and shortest_finish(grid, earlier + [remedy, result.switch], minutes) is not none
+      }
+    }
+  }
+
   // The player is never told to throw a switch that isn't there.
   claim attempt.moves.has(result.switch) or grid.lines[result.switch].switch != :fixed
   claim if result.reason is :broke_the_grid(some(other)) { grid.lines[other].switch != :fixed }
@@ -95,7 +108,7 @@ pub fn Blame.new(grid: Grid, attempt: Attempt, minutes: Size) -> Blame {
         else missed
         else first_of_a_win(grid, minutes)
     }
-    :failed_at_switch => last_thrown(grid, attempt.moves)
+    :failed_at_switch => last_thrown(grid, attempt.moves, minutes)
   }
 }
 
@@ -159,15 +172,21 @@ fn first_of_a_win(grid: Grid, minutes: Size) -> Blame {
   Blame { switch: route.rest[0], reason: :begins_a_win(route.rest.size) }
 }
 
-fn last_thrown(grid: Grid, moves: [Size]) -> Blame {
+// The remedy is the first that leaves time to win, or else the first that's safe.
+fn last_thrown(grid: Grid, moves: [Size], minutes: Size) -> Blame {
   earlier = moves[..moves.size - 1]
   switch = moves[earlier.size]
-  safe_after = grid.switches().first_where(other => {
+  remedies = grid.switches().filter(other => {
     is_safe_after(grid, earlier + [other], :first_half)
       and is_safe_after(grid, earlier + [other, switch], :first_half)
   })
 
-  Blame { switch, reason: :broke_the_grid(safe_after) }
+  winning = remedies.first_where(other => {
+    plan = earlier + [other, switch]
+    plan.size <= minutes and shortest_finish(grid, plan, minutes) is not none
+  })
+
+  Blame { switch, reason: :broke_the_grid(winning else remedies.first()) }
 }
 
 fn leaving_alone(moves: [Size], switch: Size) -> List<Size> {
