@@ -205,10 +205,10 @@ test "when no replay helps, the explanation says which changes were tried" {
   expect play(7, "close BE, close AD, open DG, open BE, halftime").contains("The grid holds.")
   expect explained(7, "close BE, close AD, open DG, close FH, halftime")
     == "The switch that mattered most was BE. Neither leaving one switch alone nor throwing one "
-      + "more at the end would have helped, but closing BE begins a win in 4 moves."
+      + "more at the end would have helped, but closing BE begins a win in 4 moves from the start."
   expect explained(4, "open BC, halftime")
     == "The switch that mattered most was EF. Neither leaving one switch alone nor throwing one "
-      + "more at the end would have helped, but closing EF begins a win in 2 moves."
+      + "more at the end would have helped, but closing EF begins a win in 2 moves from the start."
 }
 
 test "an early whistle is explained by the move that a hint would have given" {
