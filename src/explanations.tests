@@ -78,7 +78,8 @@ fn expect_replay(grid: Grid, played: Attempt, replay: Attempt, told: Str) {
 
 // Checks the reason that an explanation gives, and returns the plan that it supposes.
 fn expect_true_reason(grid: Grid, played: Attempt, told: Str) -> List<Size> {
-  moves = played.moves
+  // A player goes on from where they stood, unless they're told otherwise.
+  moves: List<Size> = if told.contains("from the start") { [] } else { played.moves }
   backfire = "_ would have been fine at _ MW, but _ raised that to _. "
     + "Just leaving _ alone wouldn't have saved the grid, though."
   too_soon = "You called halftime too soon. You were _ _ from a win, beginning with _."
@@ -126,11 +127,11 @@ fn expect_true_reason(grid: Grid, played: Attempt, told: Str) -> List<Size> {
     play_to_win(grid, moves, action, count)
   } else if blanks(told, no_help) is some([action, count, _]) {
     for switch in grid.switches() {
-      expect not is_better(grid, play_without(grid, moves, switch), played)
-      expect not is_better(grid, Attempt(grid, (copy moves) + [switch]), played)
+      expect not is_better(grid, play_without(grid, played.moves, switch), played)
+      expect not is_better(grid, Attempt(grid, (copy played.moves) + [switch]), played)
     }
 
-    play_to_win(grid, [], action, count)
+    play_to_win(grid, moves, action, count)
   } else {
     panic("this test can't play out an explanation that's worded like that")
   }
