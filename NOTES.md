@@ -1,9 +1,7 @@
 # Notes
 
 ## Open questions about the spec
-- **Should "closing EF begins a win in 2 moves" say that it means after a restart?** It doesn't, and
-  the words are the owner's. On grid 4, after `open BC` and `halftime`, someone who takes back just
-  the whistle and closes EF can't win from there. Adding "from the start" would settle it.
+None.
 
 ## Rules that must always hold
 1. No power appears or vanishes: what enters each place is exactly what leaves it or is used there.
@@ -34,7 +32,7 @@
   - After a failure in the surge, it's the first of these that exists: a switch whose replay wins;
     the move that `hint` would have given before the whistle, if there was still time to win; the
     player's latest switch without which the first line to trip would have been fine; the switch
-    whose replay helps most; the first switch of a shortest win.
+    whose replay helps most; the first switch of a shortest win "from the start", in those words.
   - Replays are ranked by how they end, then by the megawatts that go dark, then by peak strain.
 - A line that's over its limit, and only saved by another's trip, isn't "fine". It must be within
   its limit as the kettles go on, which is the load that's quoted.

@@ -18,7 +18,7 @@ pub type Reason =
   // The first line to trip is fine in the replay that leaves this switch alone, though that loses
   // too.
   | backfired(replay: Attempt)
-  // No replay was any better, but the shortest win begins with it.
+  // No replay was any better, but the shortest win from the start begins with it.
   | begins_a_win(move_count: Size)
 
 // The grid must need a change, and be winnable within `minutes` moves.

@@ -84,7 +84,7 @@ fn expect_true_reason(grid: Grid, played: Attempt, told: Str) -> List<Size> {
     + "Just leaving _ alone wouldn't have saved the grid, though."
   too_soon = "You called halftime too soon. You were _ _ from a win, beginning with _."
   no_help = "Neither leaving one switch alone nor throwing one more at the end "
-    + "would have helped, but _ begins a win in _ _."
+    + "would have helped, but _ begins a win in _ _ from the start."
   if blanks(told, backfire) is some([name, replayed_load, action, load, switch]) {
     line = line_named(grid, name)
     replay = play_without(grid, moves, line_named(grid, switch))

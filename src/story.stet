@@ -43,7 +43,7 @@ pub fn explanation(grid: Grid, attempt: Attempt, minutes: Size) -> Text {
     :begins_a_win(move_count) =>
       "Neither leaving one switch alone nor throwing one more at the end would have helped, "
         + "but {doing(grid, [], blame.switch)} "
-        + "begins a win in {move_count.with_noun("move", "moves")}."
+        + "begins a win in {move_count.with_noun("move", "moves")} from the start."
   }
 
   "The switch that mattered most was {grid.line_name(blame.switch)}. {why}"
