@@ -56,9 +56,14 @@ line limits.
   replay that leaves it alone gets as far as the surge, and loses there. In that replay the line is
   closed, is within its limit as the kettles go on, and never trips.
 - Any other replay either leaves the blamed switch alone, or throws it once more at the end.
+- If you called halftime "too soon", that many more moves win in time, beginning with that switch.
+- If you lose in the surge, and the search finds a win in the minutes left, then either you're told
+  that it was too soon, or you're shown a replay that wins in time.
 - A failure before halftime is blamed on the last move. If that "would have been safe after" another
   switch, the grid is safe after each of the two. That the game says when there was no time for both
   is only tested.
+- If the search finds a win in time after any remedy, it finds one after the remedy that's offered.
+  That the search never misses a win, here or after a whistle, is only tested.
 - The line that's blamed, or offered as a remedy, is one that you threw or one that has a switch.
 
 ## What's checked at run time
@@ -78,8 +83,11 @@ explanations.
   trips and blackouts are read back, and agree with the proved flows (src/screen.tests).
 - In every position, the switch that mattered most is chosen as NOTES.md says. Playing out what its
   explanation supposes gives the loads, trips and blackouts that it names. A round accepts those
-  moves, and needs one more minute exactly when the explanation says so. A switch that "begins a
-  win" is played from a restart (src/explanations.tests).
+  moves, and needs one more minute exactly when the explanation says so. It's restarted only if the
+  explanation says "from the start" (src/explanations.tests).
+- In every position, trying every move shows whether there was still time to win. If there was, a
+  loss in the surge is explained by a plan that wins in time, and "too soon" gives the hint's move
+  and count. A remedy is the first that leaves time to win, or else the first that's safe.
 - From every position, the hints win in as many steps as they say. The search agrees with trying
   every plan on small grids.
 - The reading of commands, the list of solved grids and the rest of what's printed, by examples.
