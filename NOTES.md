@@ -1,7 +1,11 @@
 # Notes
 
 ## Open questions about the spec
-None.
+- A loaded grid can be won with switches to spare, so that no single one would have been missed. The
+  explanation still names one as having "mattered most", and says truly that the grid would have
+  held without it. Should it have words of its own? The ticket leaves explanations as they are.
+- Exact loads on a large grid can make a table wider than the 79 columns that the eight grids fit.
+  The ticket's last case shows that, so tables aren't narrowed. Should they be?
 
 ## Rules that must always hold
 1. No power appears or vanishes: what enters each place is exactly what leaves it or is used there.
@@ -16,6 +20,12 @@ None.
    end of the chain of failures.
 8. If I call halftime and lose while I still had time to win, the explanation points to a win.
 9. If any remedy for my failed move leaves time to win, the one that I'm offered does.
+10. A well-formed grid loads exactly when it starts safe, fails at halftime if left alone, and can
+    be won in its minutes. A refusal changes nothing, and the eight grids are never replaced.
+11. Every rule here holds on every grid that loads. No file crashes the game, and every reply comes
+    within two seconds.
+12. An exported grid loads, and looks and plays just like the original. Exporting never overwrites
+    anything, and leaves the round alone.
 
 ## Other rules
 - Stations have no limits. All push equally hard, and resistance decides how much each one supplies.
@@ -46,3 +56,15 @@ None.
   back just the whistle.
 - Percentages on the map are rounded up, so a line shows more than 100% exactly when it's overloaded.
 - Any grid can be played at any time. Nothing is saved between runs.
+- FILE is any path, taken from the folder where the game was started. `~` and quotes mean nothing
+  special. A reply shows U+FFFD in place of any control character in it, other than a tab.
+- Only an ordinary file, or a link to one, can be read. A pipe or a device could hold up the game.
+- A name "exists already" if anything has it, even a folder or a broken link.
+- Of several mistakes, the one that's blamed on the earliest row is reported, and a missing title,
+  briefing or minutes comes last, in that order. Lines aren't checked against the places while a row
+  that may be a place's is wrong.
+- A line clashes with a place that's in its way, so the later of their two rows is blamed.
+- A comment may be indented, and may hold any bytes. In any other row, a character that isn't
+  printable ASCII or a tab is a mistake. That includes a byte-order mark.
+- A title or a briefing is measured and compared once its extra spaces are gone.
+- A briefing is wrapped at its spaces, and a word that's wider than the screen is left whole.
