@@ -79,9 +79,10 @@ fn eliminate(row: [Int], pivot: [Int]) -> List<Int> {
   last = row.size - 1
   if row[last] == 0 { return copy row[..last] }  // Most of a grid's rows take this shortcut.
 
-  difference = List.filled_by(last, i => pivot[last] * row[i] - row[last] * pivot[i])
+  // On a full map these products overflow an Int, though what's left after dividing fits in one.
+  difference = List.filled_by(last, i => i128(pivot[last]) * row[i] - i128(row[last]) * pivot[i])
   divisor = common_divisor(difference)
-  reduced = difference.map(factor => factor / divisor)
+  reduced = difference.map(factor => Int(factor / divisor))
   prove every values: List<Int> {
     if dot(reduced, values, last) == 0 and dot(pivot, values, last + 1) == 0 {
       dot(row, values, last + 1) == 0
@@ -100,17 +101,17 @@ fn substitute(pivot: [Int], known: [Int]) -> List<Int> {
   claim every i in 0..known.size { known[0] * result[i] == result[0] * known[i] }
   claim dot(pivot, result, result.size) == 0
 
-  var total = 0
+  var total: i128 = 0
   for i, value in known {
     invariant total == dot(pivot, known, i)
 
-    total += pivot[i] * value
+    total += i128(pivot[i]) * value
   }
 
   factor = pivot[known.size]
-  divisor = factor.gcd(total) * factor.sign()
-  scale = factor / divisor
-  found = -total / divisor
+  divisor = gcd(factor.abs(), total.abs()) * factor.sign()
+  scale = Int(factor / divisor)
+  found = Int(-total / divisor)
   prove scale * divisor == factor and found * divisor == -total and scale > 0
   values = known.map(value => scale * value) + [found]
   prove dot(pivot, values, known.size) == scale * total by {
@@ -121,7 +122,7 @@ fn substitute(pivot: [Int], known: [Int]) -> List<Int> {
 }
 
 // Unless this is divided out, a row's numbers double in length at each step.
-fn common_divisor(numbers: [Int]) -> Int {
+fn common_divisor(numbers: [i128]) -> i128 {
   claim result > 0
   claim every number in numbers { number % result == 0 }
 
@@ -129,10 +130,20 @@ fn common_divisor(numbers: [Int]) -> Int {
   for at, number in numbers {
     invariant divisor > 0 and every i in 0..at { numbers[i] % divisor == 0 }
 
-    divisor = divisor.gcd(number)
+    divisor = gcd(divisor, number.abs())
   }
 
   divisor
+}
+
+// Euclid's algorithm, until both numbers are small enough for an Int's own, which is faster.
+fn gcd(first: i128, second: i128) -> i128 {
+  require first > 0, second >= 0
+  claim result > 0 and first % result == 0 and second % result == 0
+
+  if second == 0 { return first }
+  if max(first, second) <= Int.max_value() { return Int(first).gcd(Int(second)) }
+  gcd(second, first % second)
 }
 
 // The sum of the first `count` products.

@@ -1,4 +1,4 @@
-import ./samples { random_grid, triangle }
+import ./samples { full_grid, random_grid, triangle }
 
 fn surge_loads(grid: Grid, closed: [Bool]) -> Text {
   flows = Flows(grid, closed, :surge)
@@ -23,11 +23,11 @@ test "two stations share a town by resistance, and send each other nothing" {
 }
 
 // The claims only cover calls that return.
-test "any small grid can be solved, and its stations supply just what's used" (
+test "any grid, small or full, can be solved, and its stations supply just what's used" (
   seed: u32,
   period: Period,
 ) {
-  grid = random_grid(seed)
+  grid = each(random_grid(seed), full_grid(seed))
   flows = Flows(grid, grid.closed_after([]), period)
   var supplied = 0, used = 0
   for index, line in grid.lines {
@@ -40,4 +40,12 @@ test "any small grid can be solved, and its stations supply just what's used" (
   }
 
   expect supplied == used * flows.denominator
+}
+
+test "the largest numbers that a map has room for don't overflow" {
+  for seed in 0..500 {
+    grid = full_grid(u32(seed))
+    flows = Flows(grid, grid.closed_after([]), :first_half)
+    expect flows.strain(grid, flows.busiest_line(grid)).percent() > 0
+  }
 }

@@ -48,6 +48,30 @@ pub fn random_grid(seed: u32) -> Grid {
   Grid { places, lines }
 }
 
+// A place on each of the map's 12 squares, joined to its neighbors. High resistances with no common
+// factor make the largest numbers.
+pub fn full_grid(seed: u32) -> Grid {
+  var rng = random.new(seed)
+  first_station = rng.below(12)
+  places = List.filled_by(12, index => {
+    is_station = index == first_station or rng.chance(0.1)
+    role: Role = if is_station { :station } else { :town(rng.between(900, 998), 999) }
+    Place { name: "{"ABCDEFGHIJKL"[index..=index]}ampton", role, column: index % 4, row: index / 4 }
+  })
+
+  var grid = Grid { places, lines: [] }
+  rng.shuffle(edit grid.places)
+  for from, first in copy grid.places {
+    for to, second in copy grid.places {
+      if (second.column - first.column, second.row - first.row) is (1, 0) | (0, 1) {
+        grid.lines.push(Line { from, to, resistance: [5, 7, 8, 9][rng.below(4)], limit: 999 })
+      }
+    }
+  }
+
+  grid
+}
+
 // Up to four moves, on the switches that these numbers pick.
 pub fn pick_moves(grid: Grid, picks: [u8]) -> List<Size> {
   switches = grid.switches()
