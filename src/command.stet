@@ -12,6 +12,7 @@ pub type Command =
   | grids
   | grid(number: Int)
   | next
+  | export(file: Text)
   | help
   | quit
 
@@ -28,6 +29,7 @@ pub const help = """
     look               show the grid again
     grids              list the grids
     grid 3, next       play another grid
+    export FILE        write this grid to a new file, to change or to share
     help, quit
   """
 
@@ -44,12 +46,16 @@ pub fn parse(typed: Str) -> Command? {
     ["grids"] => :grids
     ["grid", number] => :grid(try number.to_int())
     ["next"] => :next
+    ["export", _, ..] => :export(after_word("export", typed))
     ["help" | "?"] => :help
     ["quit" | "exit" | "q"] => :quit
     [line] if line.size == 2 => :switch(:toggle, line.upper_ascii())
     else => none
   }
 }
+
+// The rest of a command that begins with this word, with its capitals and inner spaces kept.
+fn after_word(word: Str, typed: Str) -> Text { typed.trim()[word.size..].trim() }
 
 test "case and spacing don't matter" {
   expect parse("  OPEN \t ab ") == :switch(:open, "AB")
@@ -58,6 +64,11 @@ test "case and spacing don't matter" {
   expect parse("grid 3") == :grid(3)
 }
 
+test "a file's name is the rest of the line, trimmed" {
+  expect parse(" EXPORT \t Away  Day.grid ") == :export("Away  Day.grid")
+}
+
 test "anything else isn't a command" {
-  expect parse(each("", "open", "open ab bc", "grid three", "brew tea")) is none
+  expect parse(each("", "open", "open ab bc", "grid three", "brew tea", "export ", "exports a"))
+    is none
 }

@@ -1,6 +1,8 @@
 // A sitting at the game. It answers each line that the player types with the text to print.
 import ./command { Verb }
 import ./diagram
+import ./disk
+import ./grid_file
 import ./puzzle { puzzles }
 import ./round { Refusal, Round }
 import ./screen { paragraph }
@@ -39,6 +41,7 @@ pub fn Game.respond(edit self, typed: Str) -> Reply {
     :grids => @grid_list()
     :grid(number) => @start(number)
     :next => @start(@number + 1)
+    :export(file) => @export(file)
     :help => instructions()
     :quit => return :quit
   } catch refusal {
@@ -83,6 +86,14 @@ fn Game.start(edit self, number: Int) -> Text {
   @number = GridNumber.of(number) else return "The grids run from 1 to {puzzles.size}."
   @round = new_round(@number)
   @briefing()
+}
+
+fn Game.export(self, file: Str) -> Text {
+  disk.write_new(file, grid_file.format(puzzles[@number - 1])) catch problem {
+    return "Can't export to {disk.shown_name(file)}: {problem.reason}"
+  }
+
+  "Exported to {disk.shown_name(file)}."
 }
 
 fn Game.briefing(self) -> Text {

@@ -11,11 +11,14 @@ data Options {
 
 Options is cli.Cli { grid as "GRID" }
 
+// No file is ever overwritten, changed or removed.
+claim never uses files except [files.read, io.save_new]
+
 fn play(first_grid: GridNumber) {
   var game = Game(first_grid)
   Console.print(game.welcome())
   while io.read_stdin_line(system.no_limit) is some(line) {
-    typed = line.utf8_lossy()
+    typed = system.decode_file_name(line)  // It may name a file, so no byte can be lost.
     if typed.is_blank() { continue }
     :say(reply) = game.respond(typed) else return
     Console.print("\n{reply}")
