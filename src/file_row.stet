@@ -33,6 +33,11 @@ pub fn parse(bytes: [u8]) -> Row? {
   }
 }
 
+// A row that can't be read may have been meant as a place, unless it begins as something else does.
+pub fn may_be_a_place(bytes: [u8]) -> Bool {
+  bytes.utf8_lossy().words().first() is not some("title" | "briefing" | "minutes" | "line")
+}
+
 const spacing = ascii_set(" \t")
 
 table advice_on_form(first_word: Str) -> Str {

@@ -10,6 +10,8 @@ pub type Role = station | junction | town(first_half: Megawatts, surge: Megawatt
 // `column` and `row` say where it is on the map.
 pub data Place { name: Text, role: Role, column: Size = 0, row: Size = 0 }
 
+pub data Square { column: Size, row: Size }
+
 // A line either has no switch, or has one that starts out open or closed.
 pub type Switch = fixed | open | closed
 
@@ -37,6 +39,8 @@ pub fn Place.demand(self, period: Period) -> Int {
     :surge => surge
   }
 }
+
+pub fn Place.square(self) -> Square { Square { column: @column, row: @row } }
 
 pub fn Grid.towns(self) -> List<Place> { @places.filter(place => place.role is :town(_, _)) }
 

@@ -1,6 +1,21 @@
 // The text of a grid's file, which README.md describes.
-import ./grid { Grid, Place }
+import ./file_row { BadRow, NamedLine }
+import ./grid { Grid, Line, Place }
 import ./puzzle { Puzzle }
+
+const max_switches = 10
+
+// Rows are counted from 1.
+pub type Mistake = in_row(number: Int, advice: Text) | missing(what: Text)
+
+pub Mistake is Shown {
+  fn text(self) -> Text {
+    match self {
+      :in_row(number, advice) => "row {number}: {advice}"
+      :missing(what) => "it has no {what}."
+    }
+  }
+}
 
 pub fn format(puzzle: Puzzle) -> Text {
   var text = "title {puzzle.title}\nbriefing {puzzle.briefing}\nminutes {puzzle.minutes}\n"
@@ -23,4 +38,114 @@ fn line_row(grid: Grid, index: Size) -> Text {
   line = grid.lines[index]
   row = "line {grid.line_name(index)} resistance {line.resistance} limit {line.limit}"
   if line.switch == :fixed { row } else { "{row} {line.switch.name}" }
+}
+
+// What a file has said so far. `place_rows` and `line_rows` say where it gave each place and line.
+type Draft {
+  title: Text? = none,
+  briefing: Text? = none,
+  minutes: Size? = none,
+  places: List<Place> = [],
+  place_rows: List<Int> = [],
+  lines: List<NamedLine> = [],
+  line_rows: List<Int> = [],
+  earliest_mistake: (Int, Text)? = none,
+}
+
+pub fn parse(contents: [u8]) -> Puzzle {
+  var draft = Draft {}, has_every_place = true
+  for index, whole_row in contents.split('\n').list() {
+    bytes = whole_row.strip_suffix("\r") else whole_row
+    draft.add_row(bytes, index + 1) catch bad {
+      draft.blame(index + 1, bad.advice)
+      if file_row.may_be_a_place(bytes) { has_every_place = false }
+    }
+  }
+
+  // Without one of the places, a line that's right could be blamed for it.
+  lines: List<Line> = if has_every_place { draft.lay_lines() } else { [] }
+  if draft.earliest_mistake is some((number, advice)) { fail Mistake.in_row(number, advice) }
+
+  Puzzle {
+    title: draft.title else fail Mistake.missing("title"),
+    briefing: draft.briefing else fail Mistake.missing("briefing"),
+    minutes: draft.minutes else fail Mistake.missing("minutes"),
+    grid: Grid { places: draft.places, lines },
+  }
+}
+
+fn Draft.blame(edit self, number: Int, advice: Str) {
+  if @earliest_mistake is some((earliest, _)) and earliest <= number { return }
+  @earliest_mistake = (number, advice)
+}
+
+// It fails if the row is wrong in itself, or clashes with an earlier one.
+fn Draft.add_row(edit self, bytes: [u8], number: Int) {
+  row = file_row.parse(bytes) else return
+  match row {
+    :title(title) => set_once(edit @title, title, "title")
+    :briefing(briefing) => set_once(edit @briefing, briefing, "briefing")
+    :minutes(minutes) => set_once(edit @minutes, minutes, "minutes")
+    :place(place) => @add_place(place, number)
+    :line(line) => @add_line(line, number)
+  }
+}
+
+fn set_once<T>(edit field: T?, take value: T, what: Str) {
+  if field is not none { fail BadRow { advice: "give the {what} only once." } }
+  field = value
+}
+
+fn Draft.add_place(edit self, place: Place, number: Int) {
+  for other in @places {
+    if other.name[0] == place.name[0] {
+      fail BadRow { advice: "{place.name} can't begin with the same capital as {other.name}." }
+    }
+
+    if other.square() == place.square() {
+      fail BadRow { advice: "{place.name} can't be on the same square as {other.name}." }
+    }
+  }
+
+  @places.push(place)
+  @place_rows.push(number)
+}
+
+fn Draft.add_line(edit self, line: NamedLine, number: Int) {
+  if @lines.first_where(other => other.name.bytes.sorted() == line.name.bytes.sorted())
+      is some(twin) {
+    fail BadRow { advice: "those places can have only one line, and they have {twin.name}." }
+  }
+
+  if line.switch != :fixed and @lines.count(other => other.switch != :fixed) == max_switches {
+    fail BadRow { advice: "a grid can't have more than {max_switches} switches." }
+  }
+
+  @lines.push(line)
+  @line_rows.push(number)
+}
+
+// Joins each line to its places, which may have come after it in the file.
+fn Draft.lay_lines(edit self) -> List<Line> {
+  var laid = List<Line>()
+  for index in 0..@lines.size {
+    line = @join_ends(@lines[index]) catch bad {
+      @blame(@line_rows[index], bad.advice)
+      break  // No later line can be blamed on an earlier row.
+    }
+
+    laid.push(line)
+  }
+
+  laid
+}
+
+fn Draft.join_ends(self, line: NamedLine) -> Line {
+  NamedLine { name, resistance, limit, switch } = line
+  Line { from: @find_end(name[..1]), to: @find_end(name[1..]), resistance, limit, switch }
+}
+
+fn Draft.find_end(self, initial: Str) -> Size {
+  @places.find_where(place => place.name.starts_with(initial))
+    else fail BadRow { advice: "no place begins with {initial}, so add one or rename the line." }
 }

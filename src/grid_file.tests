@@ -1,4 +1,5 @@
 import ./puzzle { puzzles }
+import ./samples { derby, full_grid }
 
 test "a grid is written with a row for each place and line, in the game's order" {
   expect format(Puzzle { ..puzzles[0], briefing: "Give Bray a second way in." }) == """
@@ -14,4 +15,70 @@ test "a grid is written with a row for each place and line, in the game's order"
 
     """
   expect format(puzzles[4]).contains("\njunction Elvan at 3 2\n")
+}
+
+test "each of the eight grids is read back just as it was" {
+  puzzle = puzzles[each(0..puzzles.size)]
+  expect parse(format(puzzle)) == puzzle
+}
+
+test "rows come in any order, and places and lines keep theirs" {
+  grid = parse(derby.lines().reversed().join("\n")).grid
+  expect grid.places.map(place => place.name) == ["Cole", "Bray", "Ash"]
+  expect List.filled_by(3, index => grid.line_name(index)) == ["BC", "AC", "AB"]
+}
+
+test "comments, spacing and Windows line endings change nothing" {
+  expect format(parse(derby.replace(" ", " \t").replace("\n", " \r\n\r\n# A note\r\n "))) == derby
+}
+
+fn mistake_in(contents: Str) -> Text {
+  _ = parse(contents) catch mistake { return "{mistake}" }
+  "none"
+}
+
+test "of two rows that clash, the later is blamed" {
+  (row, advice) = each(
+    ("title Local Derby", "give the title only once."),
+    ("briefing Again.", "give the briefing only once."),
+    ("minutes 2", "give the minutes only once."),
+    ("junction Bath at 4 3", "Bath can't begin with the same capital as Bray."),
+    ("junction Deal at 2 1", "Deal can't be on the same square as Bray."),
+    ("line BA resistance 1 limit 1", "those places can have only one line, and they have AB."),
+  )
+  expect mistake_in(derby + row) == "row 10: {advice}"
+}
+
+test "every row is counted" {
+  expect mistake_in("\n# A note\r\n \n{derby}line AZ resistance 1 limit 1")
+    == "row 13: no place begins with Z, so add one or rename the line."
+}
+
+test "the eleventh switch is one too many" {
+  var puzzle = Puzzle { ..puzzles[0], grid: full_grid(0) }
+  for index in 0..10 {
+    puzzle.grid.lines[index].switch = if index < 5 { :open } else { :closed }
+  }
+
+  expect parse(format(puzzle)) == puzzle
+  puzzle.grid.lines[14].switch = :open
+  expect mistake_in(format(puzzle)) == "row 30: a grid can't have more than 10 switches."
+}
+
+test "a row that's missing is named, unless another is wrong" {
+  what = each("title", "briefing", "minutes")
+  expect mistake_in(derby.replace(what, "#")) == "it has no {what}."
+  expect mistake_in(derby.replace(what, "#") + "kettle").starts_with("row 10: ")
+  expect mistake_in("") == "it has no title."
+}
+
+test "the earliest of several mistakes is reported" {
+  stray = "line ZA resistance 1 limit 1\n"
+  expect mistake_in(stray + derby.replace("limit 15", "limit 0")).starts_with("row 1: ")
+  expect mistake_in(derby.replace("limit", "max") + stray).starts_with("row 7: ")
+}
+
+test "a line isn't blamed for a mistake in its place's row" {
+  place = each("junction Deal at 5 1", "juncton Deal at 3 1", "junction Deal at 1 1")
+  expect mistake_in("{derby}line BD resistance 1 limit 1\n{place}").starts_with("row 11: ")
 }
