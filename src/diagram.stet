@@ -1,6 +1,7 @@
 // Draws a grid's map in plain characters.
 import ./flows { Flows }
 import ./grid { Grid, Place }
+import ./layout
 
 pub const legend = """
   [Station]  (Town)  <Junction>    * has a switch    . . open    x x tripped
@@ -66,8 +67,8 @@ fn line_label(grid: Grid, flows: Flows, index: Size) -> Text {
 fn Canvas.draw_line(edit self, grid: Grid, flows: Flows, index: Size, stroke: Stroke) {
   line = grid.lines[index]
   var from = position(grid.places[line.from]), to = position(grid.places[line.to])
-  if from.x != to.x and from.y != to.y {
-    if grid.places.any(place => position(place) == Point { x: to.x, y: from.y }) {
+  if layout.corner(grid, line) is some(corner) {
+    if corner.row == grid.places[line.to].row {
       from = @draw_to_corner(from, to.y, stroke)
     } else {
       to = @draw_to_corner(to, from.y, stroke)

@@ -1,6 +1,7 @@
 // The text of a grid's file, which README.md describes.
 import ./file_row { BadRow, NamedLine }
 import ./grid { Grid, Line, Place }
+import ./layout
 import ./puzzle { Puzzle }
 
 const max_switches = 10
@@ -127,17 +128,36 @@ fn Draft.add_line(edit self, line: NamedLine, number: Int) {
 
 // Joins each line to its places, which may have come after it in the file.
 fn Draft.lay_lines(edit self) -> List<Line> {
-  var laid = List<Line>()
+  var grid = Grid { places: @places, lines: [] }
   for index in 0..@lines.size {
     line = @join_ends(@lines[index]) catch bad {
       @blame(@line_rows[index], bad.advice)
       break  // No later line can be blamed on an earlier row.
     }
 
-    laid.push(line)
+    grid.lines.push(line)
+    @check_way(grid, index)
   }
 
-  laid
+  grid.lines
+}
+
+// A line clashes with any place, or earlier line, that's in its way.
+fn Draft.check_way(edit self, grid: Grid, index: Size) {
+  name = grid.line_name(index)
+  way = layout.way(grid, grid.lines[index])
+  for at, place in grid.places {
+    if way.has(place.square()) {
+      @blame(max(@line_rows[index], @place_rows[at]), "{name} can't pass through {place.name}.")
+    }
+  }
+
+  for other in 0..index {
+    if layout.way(grid, grid.lines[other]).first_where(square => way.has(square)) is some(square) {
+      shared = "the square at {square.column + 1} {square.row + 1}"
+      @blame(@line_rows[index], "{name} can't share {shared} with {grid.line_name(other)}.")
+    }
+  }
 }
 
 fn Draft.join_ends(self, line: NamedLine) -> Line {

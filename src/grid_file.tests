@@ -82,3 +82,38 @@ test "a line isn't blamed for a mistake in its place's row" {
   place = each("junction Deal at 5 1", "juncton Deal at 3 1", "junction Deal at 1 1")
   expect mistake_in("{derby}line BD resistance 1 limit 1\n{place}").starts_with("row 11: ")
 }
+
+// "A11, AB" has a junction at 1 1 on its first row, and a line on its second.
+fn mistake_in_map(sketch: Str) -> Text {
+  rows = sketch.split_text(", ").map(item => if item.size == 2 {
+    "line {item} resistance 1 limit 1\n"
+  } else {
+    "junction {item[..1]}x at {item[1..2]} {item[2..]}\n"
+  })
+
+  mistake_in(rows.join("") + "title Map\nbriefing Just a map.\nminutes 1")
+}
+
+test "a line can't pass through a place, and the later of the two is blamed" {
+  expect mistake_in_map("A11, B41, C31, AB") == "row 4: AB can't pass through Cx."
+  expect mistake_in_map("BA, A11, C12, B13") == "row 3: BA can't pass through Cx."
+  expect mistake_in_map("A11, B41, AB, C31, D21") == "row 4: AB can't pass through Cx."
+}
+
+test "a line takes its other corner only if a place is on the first" {
+  expect mistake_in_map(each("A11, B22, C21, AB", "A11, B22, C12, AB")) == "none"
+  expect mistake_in_map("A11, B22, C21, D12, AB") == "row 5: AB can't pass through Dx."
+  expect mistake_in_map("A11, B33, C21, AB") == "row 4: AB can't pass through Cx."
+  expect mistake_in_map("A11, B33, C32, AB") == "row 4: AB can't pass through Cx."
+  expect mistake_in_map("A11, B33, C21, BA") == "none"
+}
+
+test "lines can't cross, run together or turn at the same corner" {
+  expect mistake_in_map("AB, CD, A12, B32, C21, D23")
+    == "row 2: CD can't share the square at 2 2 with AB."
+  expect mistake_in_map("A11, B41, C32, AB, AC")
+    == "row 5: AC can't share the square at 2 1 with AB."
+  expect mistake_in_map("A12, B21, C32, D23, AB, CD")
+    == "row 6: CD can't share the square at 2 2 with AB."
+  expect mistake_in_map("A12, B21, C32, D23, AB, DC") == "none"
+}
