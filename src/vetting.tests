@@ -1,0 +1,54 @@
+import ./grid_file
+import ./puzzle { puzzles }
+import ./samples { derby }
+
+fn verdict(file: Str) -> Text {
+  puzzle = grid_file.parse(file)
+  find_flaw(puzzle.grid, puzzle.minutes)?.reason(puzzle.grid) else "fit"
+}
+
+test "the eight grids are fit to play" {
+  expect puzzles.all(puzzle => find_flaw(puzzle.grid, puzzle.minutes) is none)
+}
+
+test "the first town that's dark is named, before any line that's overloaded" {
+  dark = derby.replace("closed", "open")
+  island = "town Zennor at 4 3 uses 1 1\n"
+  expect verdict(dark + each("", island)) == "Bray starts out dark."
+  expect verdict(island + dark) == "Zennor starts out dark."
+  expect verdict(derby.replace("25 40", "50 60") + island) == "Zennor starts out dark."
+  expect verdict(derby + "junction Zennor at 4 3") == "fit"
+}
+
+test "the first line that's overloaded is named, and not the worst" {
+  expect verdict(derby.replace("25 40", "50 60").replace("15 open", "5 closed"))
+    == "AB starts at 37 1/2 MW, over its limit of 35."
+  expect verdict(derby.replace("25 40", "35 44")) == "fit"
+}
+
+test "a grid that holds at halftime needs no change, even if there's nothing on it" {
+  expect verdict(derby.replace("25 40", "25 35")) == "it needs no change."
+  expect verdict(derby.lines()[..each(3, 4)].join("\n")) == "it needs no change."
+}
+
+test "a grid can't be won if no safe moves lead to a setting that holds" {
+  expect verdict("""
+    title No Way Through
+    briefing The second line would hold alone, but it can't be reached safely.
+    minutes 9
+    station Ash at 1 1
+    town Bray at 2 1 uses 10 30
+    town Cole at 3 1 uses 60 60
+    station Deal at 4 1
+    line AB resistance 1 limit 20 closed
+    line BC resistance 1 limit 30 open
+    line CD resistance 1 limit 90
+    """)
+    == "it can't be won."
+  expect verdict(derby.lines()[..7].join("\n").replace("closed", "")) == "it can't be won."
+}
+
+test "a grid with too little time is told the fewest minutes that would do" {
+  expect find_flaw(puzzles[6].grid, each(1..=3))?.reason(puzzles[6].grid) == "it needs 4 minutes."
+  expect find_flaw(puzzles[6].grid, 4) is none
+}
