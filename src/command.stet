@@ -12,6 +12,7 @@ pub type Command =
   | grids
   | grid(number: Int)
   | next
+  | load(file: Text)
   | export(file: Text)
   | help
   | quit
@@ -29,6 +30,7 @@ pub const help = """
     look               show the grid again
     grids              list the grids
     grid 3, next       play another grid
+    load FILE          play a grid of your own
     export FILE        write this grid to a new file, to change or to share
     help, quit
   """
@@ -46,6 +48,7 @@ pub fn parse(typed: Str) -> Command? {
     ["grids"] => :grids
     ["grid", number] => :grid(try number.to_int())
     ["next"] => :next
+    ["load", _, ..] => :load(after_word("load", typed))
     ["export", _, ..] => :export(after_word("export", typed))
     ["help" | "?"] => :help
     ["quit" | "exit" | "q"] => :quit
@@ -65,10 +68,12 @@ test "case and spacing don't matter" {
 }
 
 test "a file's name is the rest of the line, trimmed" {
+  expect parse("Load load") == :load("load")
   expect parse(" EXPORT \t Away  Day.grid ") == :export("Away  Day.grid")
 }
 
 test "anything else isn't a command" {
-  expect parse(each("", "open", "open ab bc", "grid three", "brew tea", "export ", "exports a"))
-    is none
+  expect parse(
+    each("", "open", "open ab bc", "grid three", "brew tea", "load", "export ", "exports a")
+  ) is none
 }

@@ -3,9 +3,23 @@ import io
 import printf
 import system
 
+const max_file_bytes = 100_000
+
 pub table FileProblem | reason: Str {
+  unreadable          | "it can't be read."
   exists              | "it exists already."
   unwritable          | "it can't be written."
+}
+
+pub fn read(name: Str) -> List<u8> {
+  read_ordinary_file(path_to(name)) catch _ { fail FileProblem.unreadable }
+}
+
+// A pipe or a device could keep the game waiting forever, or swallow the player's next commands.
+fn read_ordinary_file(path: Path) -> List<u8> {
+  file = io.open(path)
+  if file.stat().kind != :file { fail file.error(:not_file) }
+  file.read_all(max_file_bytes)
 }
 
 pub fn write_new(name: Str, text: Str) {

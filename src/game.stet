@@ -3,22 +3,33 @@ import ./command { Verb }
 import ./diagram
 import ./disk
 import ./grid_file
-import ./puzzle { puzzles }
+import ./puzzle { Puzzle, puzzles }
 import ./round { Refusal, Round }
 import ./screen { paragraph }
 import ./search { find_route }
 import ./story
+import ./vetting { find_flaw }
 
+// One of the grids that come with the game.
 pub type GridNumber = Int where 1 <= it <= puzzles.size
 
-pub type Game { number: GridNumber, round: Round, solved: Set<Int> = Set() }
+// The grids that the player has loaded are numbered after the game's own.
+pub type Game { number: Int, round: Round, solved: Set<Int> = Set(), loaded: List<Puzzle> = [] }
+  claim 1 <= @number <= puzzles.size + @loaded.size
+  claim every own in @loaded { find_flaw(own.grid, own.minutes) is none }
 
 pub type Reply = say(Text) | quit
 
-pub fn Game.new(number: GridNumber) -> Game { Game { number, round: new_round(number) } }
+pub fn Game.new(number: GridNumber) -> Game {
+  Game { number, round: new_round(puzzles[number - 1]) }
+}
 
-fn new_round(number: GridNumber) -> Round {
-  Round(puzzles[number - 1].grid, puzzles[number - 1].minutes)
+fn new_round(puzzle: Puzzle) -> Round { Round(puzzle.grid, puzzle.minutes) }
+
+fn Game.grid_count(self) -> Int { puzzles.size + @loaded.size }
+
+fn Game.numbered(self, number: Int) -> read Puzzle {
+  if number <= puzzles.size { puzzles[number - 1] } else { @loaded[number - puzzles.size - 1] }
 }
 
 pub fn Game.welcome(self) -> Text { "KETTLES AT HALFTIME\n\n{instructions()}\n\n{@briefing()}" }
@@ -41,6 +52,9 @@ pub fn Game.respond(edit self, typed: Str) -> Reply {
     :grids => @grid_list()
     :grid(number) => @start(number)
     :next => @start(@number + 1)
+    :load(file) => @load(file) catch refused {
+      "Can't load {disk.shown_name(file)}: {refused.reason}"
+    }
     :export(file) => @export(file)
     :help => instructions()
     :quit => return :quit
@@ -83,13 +97,33 @@ fn Game.hint(self) -> Text {
 }
 
 fn Game.start(edit self, number: Int) -> Text {
-  @number = GridNumber.of(number) else return "The grids run from 1 to {puzzles.size}."
-  @round = new_round(@number)
+  if not (1 <= number <= @grid_count()) { return "The grids run from 1 to {@grid_count()}." }
+  @number = number
+  @round = new_round(@numbered(number))
   @briefing()
 }
 
+data NotLoaded { reason: Text }
+
+fn Game.load(edit self, file: Str) -> Text {
+  claim if fails { identical(self, old self) }
+
+  contents = disk.read(file) catch problem { fail NotLoaded { reason: problem.reason } }
+  puzzle = grid_file.parse(contents) catch mistake { fail NotLoaded { reason: "{mistake}" } }
+  if find_flaw(puzzle.grid, puzzle.minutes) is some(flaw) {
+    fail NotLoaded { reason: flaw.reason(puzzle.grid) }
+  }
+
+  index = @loaded.find_where(own => own.title == puzzle.title) else @loaded.size
+  if index < @loaded.size { @loaded[index] = puzzle } else { @loaded.push(puzzle) }
+
+  number = puzzles.size + index + 1
+  @solved.swap_remove(number)
+  @start(number)
+}
+
 fn Game.export(self, file: Str) -> Text {
-  disk.write_new(file, grid_file.format(puzzles[@number - 1])) catch problem {
+  disk.write_new(file, grid_file.format(@numbered(@number))) catch problem {
     return "Can't export to {disk.shown_name(file)}: {problem.reason}"
   }
 
@@ -97,8 +131,8 @@ fn Game.export(self, file: Str) -> Text {
 }
 
 fn Game.briefing(self) -> Text {
-  puzzle = puzzles[@number - 1]
-  "=== Grid {@number} of {puzzles.size}: {puzzle.title} ===\n{paragraph(puzzle.briefing)}\n\n{@view()}"
+  puzzle = @numbered(@number)
+  "=== Grid {@number} of {@grid_count()}: {puzzle.title} ===\n{paragraph(puzzle.briefing)}\n\n{@view()}"
 }
 
 // The round, and what to do next if it's over.
@@ -107,9 +141,9 @@ fn Game.view(self) -> Text {
   ending = @round.ending else return shown
   advice = if ending != :won {
     "Type undo or restart."
-  } else if @solved.size == puzzles.size {
+  } else if @solved.size == @grid_count() {
     "Full time! You've solved every grid, and nobody noticed a thing."
-  } else if @number == puzzles.size {
+  } else if @number == @grid_count() {
     "Solved! Type grids to see what's left."
   } else {
     "Solved! Type next for another grid."
@@ -120,9 +154,9 @@ fn Game.view(self) -> Text {
 
 fn Game.grid_list(self) -> Text {
   List
-    .filled_by(puzzles.size, index => {
+    .filled_by(@grid_count(), index => {
       mark = if @solved.has(index + 1) { " (solved)" } else { "" }
-      "{index + 1}. {puzzles[index].title}{mark}"
+      "{index + 1}. {@numbered(index + 1).title}{mark}"
     })
     .join("\n")
 }
@@ -134,7 +168,7 @@ fn Game.switch_list(self) -> Text {
 
 fn Game.explain(self, refusal: Refusal) -> Text {
   match refusal {
-    :round_is_over if @number == puzzles.size => "This round is over. Type undo, restart or grids."
+    :round_is_over if @number == @grid_count() => "This round is over. Type undo, restart or grids."
     :round_is_over => "This round is over. Type undo, restart or next."
     :no_switch => "That line has no switch. {@switch_list()}"
     :out_of_time => screen.time_left(@round)

@@ -1,6 +1,7 @@
 import server/scenarios { becomes_true, read_file, run_command, start_command, write_file }
 import ./grid_file
 import ./puzzle { puzzles }
+import ./samples { derby }
 
 test "answers each line as it arrives, until quit" with scenarios {
   scenarios.run(main, autostart: false, () => {
@@ -52,5 +53,160 @@ test "a file's name is repeated as it was typed, except for control characters" 
   scenarios.run(main, autostart: false, () => {
     expect run_command("", input: "export Café\t1\u{1b}[2J").stdout
       .ends_with("Exported to Café\t1\u{fffd}[2J.\n")
+  })
+}
+
+// The reply to the last of the commands, which have commas between them.
+fn reply_to(commands: Str) -> Text {
+  typed = commands.split(',').list()
+  before = run_command("", input: typed[..typed.size - 1].join("\n"))
+  after = run_command("", input: typed.join("\n"))
+  expect after.exit_code == 0 and after.stdout.starts_with(before.stdout)
+  after.stdout[before.stdout.size..].trim()
+}
+
+test "the help lists load and export" with scenarios {
+  scenarios.run(main, autostart: false, () => {
+    expect reply_to("help").contains("""
+      play another grid
+        load FILE          play a grid of your own
+        export FILE        write this grid to a new file, to change or to share
+        help, quit
+      """)
+  })
+}
+
+test "my grid is numbered 9, and counts wherever the eight do, until I quit" with scenarios {
+  scenarios.run(main, autostart: false, () => {
+    write_file("derby.grid", derby)
+    loaded = reply_to("load derby.grid")
+    expect loaded.starts_with("=== Grid 9 of 9: Local Derby ===\nBray needs a second way in.\n")
+    expect reply_to("load derby.grid, {each("BC, grid 9", "BC, restart", "grid 8, next")}")
+      == loaded
+    expect reply_to("load derby.grid, grid 8").starts_with("=== Grid 8 of 9: ")
+    expect reply_to("load derby.grid, grid 8, BF, go").ends_with("restart or next.")
+    expect reply_to("load derby.grid, go, go").ends_with("restart or grids.")
+
+    won = "load derby.grid, close BC, halftime"
+    expect reply_to(won).ends_with("Solved! Type grids to see what's left.")
+    expect reply_to("{won}, grids").ends_with("8. The Cup Final\n9. Local Derby (solved)")
+    expect reply_to("{won}, next") == "The grids run from 1 to 9."
+    expect reply_to("grids").ends_with("8. The Cup Final")
+  })
+}
+
+test "it isn't full time until my grids are solved too" with scenarios {
+  scenarios.run(main, autostart: false, () => {
+    write_file("derby.grid", derby)
+    eight = "load derby.grid, grid 1, bc, go, next, ac, go, next, cd, go, next, ef, ab, go, next, "
+      + "df, cd, be, go, next, gh, dh, fg, ab, go, next, be, ad, dg, be, go, next, "
+      + "gj, fj, fg, ei, bf, fj, go"
+    expect reply_to(eight).ends_with("Solved! Type next for another grid.")
+    expect reply_to("{eight}, next, bc, go").contains("Full time!")
+  })
+}
+
+test "loading exactly the same title replaces my grid, unsolved, but never one of the eight"
+    with scenarios {
+  scenarios.run(main, autostart: false, () => {
+    write_file("a", derby)
+    write_file("b", derby.replace("Local Derby", "A Friendly"))
+    write_file("bad", derby.replace("25 40", "25 30"))
+    write_file("again", derby.replace("25 40", "35 44"))
+    write_file("other", derby.replace("Derby", "derby"))
+    played = "load a, BC, go, load b, BC, go, load bad"
+    listed = reply_to("{played}, grids")
+    expect listed.starts_with("1. A Friendly\n")
+    expect listed.ends_with("9. Local Derby (solved)\n10. A Friendly (solved)")
+
+    replaced = reply_to("{played}, load again")
+    expect replaced.starts_with("=== Grid 9 of 10: ") and replaced.contains("At halftime    44")
+    expect reply_to("{played}, load again, load other, grids")
+      .ends_with("9. Local Derby\n10. A Friendly (solved)\n11. Local derby")
+  })
+}
+
+test "a load that's refused says why on one line, and changes nothing" with scenarios {
+  scenarios.run(main, autostart: false, () => {
+    (contents, reason) = each(
+      (derby.pad_end(100_001), "it can't be read."),
+      (derby + "minutes 2", "row 10: give the minutes only once."),
+      ("", "it has no title."),
+      (derby.replace("closed", "open"), "Bray starts out dark."),
+      (derby.replace("25 40", "50 60"), "AB starts at 50 MW, over its limit of 35."),
+      (derby.replace("25 40", "25 35"), "it needs no change."),
+      (derby.replace("25 40", "25 99"), "it can't be won."),
+      (grid_file.format(puzzles[6]).replace("minutes 5", "minutes 3"), "it needs 4 minutes."),
+    )
+    name = "A Long Name ".repeat(8) + ".grid"
+    write_file(name, contents)
+    write_file("largest", derby.pad_end(100_000))
+    played = "load largest, BC, go, grid 4, EF"
+    expect reply_to("{played}, load {name}") == "Can't load {name}: {reason}"
+    expect reply_to("{played}, load {name}, look") == reply_to("{played}, look")
+    expect reply_to("{played}, load {name}, grids").ends_with("9. Local Derby (solved)")
+  })
+}
+
+test "a missing file or a folder can't be read" with scenarios {
+  scenarios.run(main, autostart: false, () => {
+    name = each("missing.grid", ".")
+    expect reply_to("load {name}") == "Can't load {name}: it can't be read."
+  })
+}
+
+test "lines keep their names and their order, and go is still halftime" with scenarios {
+  scenarios.run(main, autostart: false, () => {
+    write_file(
+      "Away Day.grid",
+      """
+        # For the away end
+        line WO resistance 1 limit 50
+        line   GO\tresistance 1 limit 20 open
+
+        line WG resistance 4 limit 30
+        line RG resistance 1 limit 25 open
+          town Oban at 3 1 uses 20 30
+        minutes 2
+        station Wick at 1 1
+        town Goole at 3 2 uses 25 35
+        station Ripon at 4 3
+        briefing Two spare lines,   and only one of them helps.
+        title Away Day
+        """.replace("\n", "\r\n"),
+    )
+    load = "LOAD  Away Day.grid "
+    expect reply_to(load).starts_with("""
+      === Grid 9 of 9: Away Day ===
+      Two spare lines, and only one of them helps.
+
+         [Wick]--------------- WO 40% >--------------(Oban)
+            |                                           :
+            |                                          GO*
+            |                                           :
+            +----------------- WG 84% >--------------(Goole)
+                                                        :
+                                                        :
+                                                        :
+                                                        + . . . . RG* . . .[Ripon]
+
+      Line  Joins        Switch  Resist.  Limit  MW now  At halftime
+      WO    Wick-Oban                  1     50   20      30
+      GO    Goole-Oban   open          1     20    -       -
+      WG    Wick-Goole                 4     30   25      35 !
+      RG    Ripon-Goole  open          1     25    -       -
+      """)
+    expect reply_to("{load}, hint") == "You're 1 switch from a win. Try: close GO"
+    expect reply_to("{load}, close GR, go").contains("- RG carries 28 MW, over its limit of 25")
+    expect reply_to("{load}, close GO, go").contains("The grid holds.")
+  })
+}
+
+test "an exported grid, built in or mine, loads and looks like the original" with scenarios {
+  scenarios.run(main, autostart: false, () => {
+    number = each(1..=puzzles.size)
+    _ = run_command("{number}", input: "export first\nload first\ngo\nexport second")
+    expect reply_to("load second").lines()[1..] == reply_to("grid {number}").lines()[1..]
+    expect read_file("second") == read_file("first")
   })
 }
