@@ -5,7 +5,7 @@ import ./disk
 import ./grid_file
 import ./puzzle { Puzzle, puzzles }
 import ./round { Refusal, Round }
-import ./screen { paragraph }
+import ./screen
 import ./search { find_route }
 import ./story
 import ./vetting { find_flaw }
@@ -132,7 +132,7 @@ fn Game.export(self, file: Str) -> Text {
 
 fn Game.briefing(self) -> Text {
   puzzle = @numbered(@number)
-  "=== Grid {@number} of {@grid_count()}: {puzzle.title} ===\n{paragraph(puzzle.briefing)}\n\n{@view()}"
+  "=== Grid {@number} of {@grid_count()}: {puzzle.title} ===\n{screen.wrap(puzzle.briefing)}\n\n{@view()}"
 }
 
 // The round, and what to do next if it's over.

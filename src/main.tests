@@ -210,3 +210,15 @@ test "an exported grid, built in or mine, loads and looks like the original" wit
     expect read_file("second") == read_file("first")
   })
 }
+
+test "a briefing is shown as it was written, and wrapped at its spaces" with scenarios {
+  scenarios.run(main, autostart: false, () => {
+    shown = each(
+      "On/off: Bray needs ~40 MW, or 37 1/2 ~ 50%.",
+      "{"a/b ".repeat(19)}a/b\na/b",
+      "See\n{"x".repeat(290)}\nnow",
+    )
+    write_file("a", derby.replace("Bray needs a second way in.", shown.replace("\n", " ")))
+    expect reply_to("load a").contains("===\n{shown}\n\n")
+  })
+}

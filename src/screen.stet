@@ -14,10 +14,14 @@ pub fn show(round: Round) -> Text {
 }
 
 // Wraps the text, and indents all but its first line. It never splits a number such as 12 3/7.
-pub fn paragraph(text: Str, indent: Str = "") -> Text {
+fn paragraph(text: Str, indent: Str = "") -> Text {
   tied = text.words().map(word => if word.has('/') { "~{word}" } else { " {word}" }).join("")
-  rows = wrapping.at_spaces(tied.trim(), F64(width - indent.size), word => F64(word.size))
-  rows.join("\n{indent}").replace("~", " ")
+  wrap(tied.trim(), indent).replace("~", " ")
+}
+
+// This suits a player's own words, since no character is special to it.
+pub fn wrap(text: Str, indent: Str = "") -> Text {
+  wrapping.at_spaces(text, F64(width - indent.size), word => F64(word.size)).join("\n{indent}")
 }
 
 // Only the untouched grid has a forecast, which leaves the player to judge what their moves will
