@@ -21,14 +21,28 @@ pub fn find_route(grid: Grid, moves: [Size], minutes: Size) -> Route? {
       and every count in 1..=plan.size { is_safe_after(grid, plan[..count], :first_half) }
   }
 
-  var best: Route? = none
-  for kept in 0..=min(moves.size, minutes) {
-    invariant every count in 0..kept { is_safe_after(grid, moves[..count], :first_half) }
+  // No move can be kept from the first unsafe one on.
+  var too_many: Size = 0
+  while too_many <= min(moves.size, minutes)
+      and is_safe_after(grid, moves[..too_many], :first_half) {
+    invariant every count in 0..too_many { is_safe_after(grid, moves[..count], :first_half) }
 
-    rest = shortest_finish(grid, moves[..kept], minutes) else break
-    spec plan = moves[..kept] + rest
-    prove every count in 0..=kept { plan[..count] == moves[..count] }
-    best = Route { kept, rest }
+    too_many += 1
+  }
+
+  // A win that keeps some moves keeps their beginning too, so bisect. On the largest grids, a
+  // search for each move would take about a second.
+  var best: Route? = none, untried: Size = 0
+  while untried < too_many {
+    kept = (untried + too_many) / 2
+    if shortest_finish(grid, moves[..kept], minutes) is some(rest) {
+      spec plan = moves[..kept] + rest
+      prove every count in 0..=kept { plan[..count] == moves[..count] }
+      best = Route { kept, rest }
+      untried = kept + 1
+    } else {
+      too_many = kept
+    }
   }
 
   best
