@@ -6,7 +6,7 @@ import ./grid { Grid }
 import ./puzzle { Puzzle, puzzles }
 import ./reading { blanks }
 import ./round { Round }
-import ./samples { positions }
+import ./samples { loadable_puzzle, positions }
 import ./search { find_route }
 import ./story { explanation }
 
@@ -241,30 +241,32 @@ fn expect_right_blame_for_surge(
   }
 }
 
-test "in every position, the switch that's named is the one that mattered most" {
-  set_time_limit(120s)
-  for puzzle in puzzles {
-    grid = puzzle.grid
-    var known: KnownWins = Map()
-    for round in positions(puzzle) {
-      ending = round.ending else continue
-      played = Attempt(grid, round.moves)
-      blame = Blame(grid, played, puzzle.minutes)
-      expect explanation(grid, played, puzzle.minutes)
-        .starts_with("The switch that mattered most was {grid.line_name(blame.switch)}. ")
-      match ending {
-        :failed_at_switch => expect blame.switch == round.moves.last()
-        :failed_in_surge => expect_right_blame_for_surge(puzzle, played, blame, edit known)
-        :won => {
-          missed = play_without(grid, round.moves, blame.switch)
-          expect missed.ending != :won
-          expect not round.moves.any(
-            other => is_better(grid, missed, play_without(grid, round.moves, other))
-          )
-        }
+fn expect_right_blames(puzzle: Puzzle) {
+  grid = puzzle.grid
+  var known: KnownWins = Map()
+  for round in positions(puzzle) {
+    ending = round.ending else continue
+    played = Attempt(grid, round.moves)
+    blame = Blame(grid, played, puzzle.minutes)
+    expect explanation(grid, played, puzzle.minutes)
+      .starts_with("The switch that mattered most was {grid.line_name(blame.switch)}. ")
+    match ending {
+      :failed_at_switch => expect blame.switch == round.moves.last()
+      :failed_in_surge => expect_right_blame_for_surge(puzzle, played, blame, edit known)
+      :won => {
+        missed = play_without(grid, round.moves, blame.switch)
+        expect missed.ending != :won
+        expect not round.moves.any(
+          other => is_better(grid, missed, play_without(grid, round.moves, other))
+        )
       }
     }
   }
+}
+
+test "in every position, the switch that's named is the one that mattered most" {
+  set_time_limit(120s)
+  for puzzle in puzzles { expect_right_blames(puzzle) }
 }
 
 // Many plans leave the same lines closed at the same time, so each such pair is tried just once.
@@ -291,9 +293,7 @@ fn moves_to_win(puzzle: Puzzle, moves: [Size], edit known: KnownWins) -> Int? {
   counts.min()
 }
 
-test "whenever I call halftime and lose with time left to win, the explanation points to a win" {
-  set_time_limit(120s)
-  puzzle = puzzles[each(0..puzzles.size)]
+fn expect_early_whistles_point_to_wins(puzzle: Puzzle) {
   grid = puzzle.grid
   var known: KnownWins = Map(), early_count = 0
   for round in positions(puzzle) {
@@ -307,9 +307,12 @@ test "whenever I call halftime and lose with time left to win, the explanation p
   expect early_count > 0
 }
 
-test "a remedy is the first that leaves time to win, or else the first that's safe" {
+test "whenever I call halftime and lose with time left to win, the explanation points to a win" {
   set_time_limit(120s)
-  puzzle = puzzles[each(0..puzzles.size)]
+  expect_early_whistles_point_to_wins(puzzles[each(0..puzzles.size)])
+}
+
+fn expect_right_remedies(puzzle: Puzzle) {
   grid = puzzle.grid
   var known: KnownWins = Map()
   for round in positions(puzzle) {
@@ -325,4 +328,19 @@ test "a remedy is the first that leaves time to win, or else the first that's sa
     offered = blanks(told, "_ safe after _ _.").map(words => line_named(grid, words[2]))
     expect offered == (winning.first() else safe.first())
   }
+}
+
+test "a remedy is the first that leaves time to win, or else the first that's safe" {
+  set_time_limit(120s)
+  expect_right_remedies(puzzles[each(0..puzzles.size)])
+}
+
+test "explanations keep all of those rules in every position of a player's grid" (seed: u32) {
+  set_time_limit(120s)
+  puzzle = loadable_puzzle(seed)
+  var seen = Set<List<Size>>()
+  explore(puzzle, [], edit seen)
+  expect_right_blames(puzzle)
+  expect_early_whistles_point_to_wins(puzzle)
+  expect_right_remedies(puzzle)
 }

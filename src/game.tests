@@ -1,6 +1,6 @@
 import ./attempt { Ending }
 import ./reading { blanks, column }
-import ./samples { positions }
+import ./samples { loadable_puzzle, positions }
 
 // Returns the reply to the last of the commands, which have commas between them.
 fn play(number: GridNumber, commands: Str) -> Text {
@@ -325,6 +325,18 @@ test "from every position, the hints win in as many steps as they say" {
   var known: KnownHints = Map()
   for round in positions(puzzles[number - 1]) {
     var game = Game { number, round }
+    if round.ending != :won { expect_true_hints(edit game, edit known) }
+  }
+}
+
+test "from every position of a player's grid, the hints win in as many steps as they say" (
+  seed: u32,
+) {
+  set_time_limit(120s)
+  puzzle = loadable_puzzle(seed)
+  var known: KnownHints = Map()
+  for round in positions(puzzle) {
+    var game = Game { number: puzzles.size + 1, round, loaded: [puzzle] }
     if round.ending != :won { expect_true_hints(edit game, edit known) }
   }
 }

@@ -1,5 +1,5 @@
 import ./puzzle { puzzles }
-import ./samples { derby, full_grid }
+import ./samples { derby, full_grid, loadable_puzzle }
 
 test "a grid is written with a row for each place and line, in the game's order" {
   expect format(Puzzle { ..puzzles[0], briefing: "Give Bray a second way in." }) == """
@@ -19,6 +19,11 @@ test "a grid is written with a row for each place and line, in the game's order"
 
 test "each of the eight grids is read back just as it was" {
   puzzle = puzzles[each(0..puzzles.size)]
+  expect parse(format(puzzle)) == puzzle
+}
+
+test "a player's grid is read back just as it was" (seed: u32) {
+  puzzle = loadable_puzzle(seed)
   expect parse(format(puzzle)) == puzzle
 }
 

@@ -1,8 +1,11 @@
 // Grids and rounds for the other tests.
 import random
-import ./grid { Grid, Line, Place, Role, Switch }
+import ./attempt { flows_after }
+import ./grid { Grid, Line, Period, Place, Role, Switch }
+import ./grid_file
 import ./puzzle { Puzzle }
 import ./round { Round }
+import ./vetting { find_flaw }
 
 // Lines AB, AC and BC join a station and two towns. BC is open, so the surge overloads AB.
 pub fn triangle() -> Grid {
@@ -84,6 +87,73 @@ pub fn full_grid(seed: u32) -> Grid {
   }
 
   grid
+}
+
+// A grid that a player might write. It's well formed, but it may not be fit to play.
+pub fn random_puzzle(edit rng: random.Rng) -> Puzzle {
+  var puzzle = Puzzle {
+    title: "Wild Card",
+    briefing: "Anything can happen.",
+    minutes: rng.between(1, 4),
+    grid: Grid { places: random_places(edit rng), lines: [] },
+  }
+
+  for _ in 0..8 * puzzle.grid.places.size {
+    count = puzzle.grid.places.size
+    from = rng.below(count)
+    puzzle.grid.lines.push(Line {
+      from,
+      to: (from + rng.between(1, count - 1)) % count,
+      resistance: rng.between(1, 9),
+      limit: rng.between(1, 20),
+      switch: if puzzle.grid.switches().size < 4 { Switch.all[rng.below(3)] } else { :fixed },
+    })
+
+    _ = grid_file.parse(grid_file.format(puzzle)) catch _ { _ = puzzle.grid.lines.pop() }
+  }
+
+  // The limits just allow one plan, or else a grid would seldom be winnable.
+  plan = pick_moves(puzzle.grid, List.filled_by(rng.between(1, 4), _ => u8(rng.below(12))))
+  raise_limits(edit puzzle.grid, plan, :surge)
+  for count in rng.below(2)..=plan.size {
+    raise_limits(edit puzzle.grid, plan[..count], :first_half)
+  }
+
+  puzzle
+}
+
+fn random_places(edit rng: random.Rng) -> List<Place> {
+  var squares = List.filled_by(12, square => square)
+  var names = "Ayr Bude Goole Oban Wick York Looe Ripon Xi Zennor Hexham Ipswich".words().list()
+  rng.shuffle(edit squares)
+  rng.shuffle(edit names)
+  List.filled_by(rng.between(3, 12), index => {
+    used = rng.between(1, 40)
+    role: Role = if index == 2 or rng.chance(0.15) {
+      :station
+    } else if rng.chance(0.2) {
+      :junction
+    } else {
+      :town(used, rng.between(used, 2 * used))
+    }
+
+    Place { name: names[index], role, column: squares[index] % 4, row: squares[index] / 4 }
+  })
+}
+
+fn raise_limits(edit grid: Grid, moves: [Size], period: Period) {
+  flows = flows_after(grid, moves, period)
+  for index, flow in flows.by_line {
+    grid.lines[index].limit = max(grid.lines[index].limit, flow.abs().ceil_div(flows.denominator))
+  }
+}
+
+pub fn loadable_puzzle(seed: u32) -> Puzzle {
+  var rng = random.new(seed)
+  loop {
+    puzzle = random_puzzle(edit rng)
+    if find_flaw(puzzle.grid, puzzle.minutes) is none { return puzzle }
+  }
 }
 
 // Up to four moves, on the switches that these numbers pick.

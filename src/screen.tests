@@ -2,7 +2,7 @@ import ./flows { Flows }
 import ./grid { Grid, Period, Place }
 import ./puzzle { puzzles }
 import ./reading { blanks, column, drawn_line, is_load, section }
-import ./samples { positions, triangle }
+import ./samples { loadable_puzzle, positions, triangle }
 
 test "the forecast gives way to the last move's effect" {
   var round = Round(triangle(), 1)
@@ -135,18 +135,18 @@ fn expect_true_line(map: [Str], round: Round, flows: Flows, index: Size) {
 
 // A round that has ended shows the grid after its last trip.
 fn expect_true_map(round: Round) {
+  // There's a gap in the map if nothing joins its top to its bottom.
   shown = show(round)
-  sections = shown.split_text("\n\n").list()
-  at = sections.find_where(text => text.has('[')) else panic("there's no map")
+  map = shown.split_text("\n\n")
+    .filter(text => text.bytes.any(byte => byte is '[' | '(' | '<'))
+    .join("\n\n")
   flows = if round.ending is none {
     Flows(round.grid, round.closed(), :first_half)
   } else {
     Attempt(round.grid, round.moves).cascade.settled
   }
 
-  for index in 0..round.grid.lines.size {
-    expect_true_line(sections[at].lines(), round, flows, index)
-  }
+  for index in 0..round.grid.lines.size { expect_true_line(map.lines(), round, flows, index) }
 }
 
 test "in every position, each line on the map joins its ends, and points where its power goes" {
@@ -178,7 +178,7 @@ fn expect_true_events(round: Round) {
       before = replace(edit flows, Flows(grid, closed, period))
     }
 
-    expect dark.sorted() == flows.dark_towns(grid).map(town => town.name)
+    expect dark.sorted() == flows.dark_towns(grid).map(town => town.name).sorted()
     expect closed[line] and flows.is_overloaded(grid, line) and limit == "{grid.lines[line].limit}"
     if blanks(loads, "from _ to _") is some([earlier, later]) {
       expect is_load(earlier, before, line) and is_load(later, flows, line)
@@ -192,7 +192,7 @@ fn expect_true_events(round: Round) {
 
   settled = Attempt(grid, round.moves).cascade.settled
   expect closed == settled.closed
-  expect dark.sorted() == settled.dark_towns(grid).map(town => town.name)
+  expect dark.sorted() == settled.dark_towns(grid).map(town => town.name).sorted()
 }
 
 test "in every lost round, the trips and blackouts are told in order, with their real loads" {
@@ -201,5 +201,14 @@ test "in every lost round, the trips and blackouts are told in order, with their
     for round in positions(puzzle) {
       if round.ending is some(ending) and ending != :won { expect_true_events(round) }
     }
+  }
+}
+
+test "the table, the map and the events are true in every position of a player's grid" (seed: u32) {
+  set_time_limit(120s)
+  for round in positions(loadable_puzzle(seed)) {
+    expect_true_table(round, show(round))
+    expect_true_map(round)
+    if round.ending is some(ending) and ending != :won { expect_true_events(round) }
   }
 }

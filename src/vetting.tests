@@ -1,6 +1,7 @@
+import random
 import ./grid_file
-import ./puzzle { puzzles }
-import ./samples { derby }
+import ./puzzle { Puzzle, puzzles }
+import ./samples { derby, random_puzzle }
 
 fn verdict(file: Str) -> Text {
   puzzle = grid_file.parse(file)
@@ -51,4 +52,44 @@ test "a grid can't be won if no safe moves lead to a setting that holds" {
 test "a grid with too little time is told the fewest minutes that would do" {
   expect find_flaw(puzzles[6].grid, each(1..=3))?.reason(puzzles[6].grid) == "it needs 4 minutes."
   expect find_flaw(puzzles[6].grid, 4) is none
+}
+
+// Follows every safe move, a minute at a time, for as many minutes as there are settings. It shares
+// nothing with the game's search.
+fn fewest_minutes(grid: Grid) -> Int? {
+  var reached = Map.of_pairs([(grid.closed_after([]), List<Size>())])
+  for minutes in 0..2.pow(grid.switches().size) {
+    plans = reached.values()
+    if plans.any(plan => is_safe_after(grid, plan, :surge)) { return minutes }
+    for plan in plans {
+      for switch in grid.switches() {
+        next = plan + [switch]
+        if is_safe_after(grid, next, :first_half) { reached[grid.closed_after(next)] = next }
+      }
+    }
+  }
+
+  none
+}
+
+test "a grid that needs a change passes exactly when trying every move wins it in time" {
+  set_time_limit(120s)
+  var rng = random.new(1), counts = Map<Text, Int>()
+  for _ in 0..600 {
+    Puzzle { grid, minutes, .. } = random_puzzle(edit rng)
+    flaw = find_flaw(grid, minutes)
+    if not is_safe_after(grid, [], :first_half) {
+      expect flaw is some(:starts_dark(_) | :starts_overloaded(_, _))
+    } else if is_safe_after(grid, [], :surge) {
+      expect flaw == :needs_no_change
+    } else if fewest_minutes(grid) is some(fewest) {
+      if fewest > minutes { expect flaw == :needs_minutes(fewest) } else { expect flaw is none }
+      counts.increment(if fewest > minutes { "late" } else { "fit" })
+    } else {
+      expect flaw == :cannot_be_won
+      counts.increment("hopeless")
+    }
+  }
+
+  expect counts.size == 3 and counts.all((_, count) => count >= 3)
 }
