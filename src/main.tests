@@ -222,3 +222,84 @@ test "a briefing is shown as it was written, and wrapped at its spaces" with sce
     expect reply_to("load a").contains("===\n{shown}\n\n")
   })
 }
+
+test "a grid with every square taken and ten switches plays with exact loads" with scenarios {
+  set_time_limit(120s)
+  scenarios.run(main, autostart: false, () => {
+    write_file(
+      "big.grid",
+      """
+        title Extra Time
+        briefing Every square is taken, and there are ten switches.
+        minutes 20
+        town Jedburgh at 1 1 uses 134 179
+        town Stirling at 2 1 uses 98 140
+        town Ayr at 1 2 uses 19 21
+        town Goole at 3 1 uses 128 150
+        town Falmouth at 3 2 uses 29 32
+        station Wick at 4 1
+        station Hexham at 4 3
+        town Oban at 1 3 uses 128 132
+        town Ilkley at 3 3 uses 98 109
+        town Bideford at 2 2 uses 116 148
+        town Looe at 2 3 uses 3 4
+        junction York at 4 2
+        line GS resistance 9 limit 187 closed
+        line HY resistance 6 limit 579 closed
+        line JS resistance 7 limit 82 closed
+        line OA resistance 4 limit 32 closed
+        line LI resistance 2 limit 136
+        line FI resistance 1 limit 230 closed
+        line FY resistance 1 limit 579
+        line AB resistance 6 limit 193
+        line OL resistance 7 limit 140 closed
+        line HI resistance 8 limit 249 closed
+        line GW resistance 7 limit 337
+        line GF resistance 8 limit 14 closed
+        line LB resistance 7 limit 23
+        line BF resistance 1 limit 317 closed
+        line SB resistance 7 limit 90
+        line WY resistance 4 limit 312 closed
+        line JA resistance 9 limit 179
+        """,
+    )
+    played =
+      run_command("", input: "load big.grid\nhint\nhalftime\nundo\nJS\nGF\nWY\nHI\nhalftime\n")
+    expect played.stdout.contains("You're 4 switches from a win. Try: open JS")
+    expect played.stdout.contains("""
+      The grid fails.
+      - GF carries 18 104982309/120702688 MW, over its limit of 14, and trips.
+      - SB jumps from 117 17108051/30175672 to 122 8315187/8734277 MW, over its
+        limit of 90, and trips.
+      - LI jumps from 133 7715901/8734277 to 136 121776/171455 MW, over its limit
+        of 136, and trips.
+      - LB jumps from 3 17566/514365 to 97 235/826 MW, over its limit of 23, and
+        trips.
+      - OA jumps from 38 591/826 to 136 MW, over its limit of 32, and trips.
+      - The lights go out in Oban and Looe.
+      - BF carries 322 668/857 MW, over its limit of 317, and trips.
+      - JS jumps from 25 189/857 to 348 MW, over its limit of 82, and trips.
+      - The lights go out in Jedburgh, Ayr and Bideford.
+      """)
+    expect played.stdout.contains("was JS. You called halftime too soon. You were 4\nmoves")
+    expect played.stdout.ends_with("""
+      The grid holds. Tea for everyone!
+
+       (Jedburgh) . . JS* . .(Stirling)-< GS* 100% --(Goole)--< GW 100% ---[Wick]
+            ^                     |                     :                     :
+         JA 100%               SB 52%                  GF*                   WY*
+            |                     v                     :                     :
+          (Ayr)---< AB 100% -(Bideford)-< BF* 100% (Falmouth)-< FY 100% ---<York>
+            ^                     |                     |                     ^
+         OA* 23%               LB 97%               FI* 100%              HY* 100%
+            |                     v                     v                     |
+         (Oban)---< OL* 100% --(Looe)----< LI 89% --(Ilkley). . . HI* . . [Hexham]
+
+      The switch that mattered most was GF. Had you left GF closed, opening WY would
+      have tripped GF.
+
+      Solved! Type grids to see what's left.
+
+      """)
+  })
+}
