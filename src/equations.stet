@@ -140,6 +140,7 @@ fn common_divisor(numbers: [i128]) -> i128 {
 fn gcd(first: i128, second: i128) -> i128 {
   require first > 0, second >= 0
   claim result > 0 and first % result == 0 and second % result == 0
+  decreases second
 
   if second == 0 { return first }
   if max(first, second) <= Int.max_value() { return Int(first).gcd(Int(second)) }

@@ -108,6 +108,11 @@ data NotLoaded { reason: Text }
 fn Game.load(edit self, file: Str) -> Text {
   claim if fails { identical(self, old self) }
 
+  // It loses no grid but one of the player's that has the same title.
+  claim every at, own in old @loaded {
+    @loaded.get(at) == own or (@number == puzzles.size + at + 1 and @loaded[at].title == own.title)
+  }
+
   contents = disk.read(file) catch problem { fail NotLoaded { reason: problem.reason } }
   puzzle = grid_file.parse(contents) catch mistake { fail NotLoaded { reason: "{mistake}" } }
   if find_flaw(puzzle.grid, puzzle.minutes) is some(flaw) {

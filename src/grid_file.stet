@@ -135,7 +135,7 @@ fn Draft.lay_lines(edit self) -> List<Line> {
       break  // No later line can be blamed on an earlier row.
     }
 
-    grid.lines.push(line)
+    grid.lines.push(line)  // allow(slow-guard): twelve places have 66 lines at most.
     @check_way(grid, index)
   }
 

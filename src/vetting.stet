@@ -41,15 +41,20 @@ pub fn find_flaw(grid: Grid, minutes: Size) -> Flaw? {
   claim (result == :needs_no_change)
     == (is_safe_after(grid, [], :first_half) and is_safe_after(grid, [], :surge))
 
+  if not is_safe_after(grid, [], :first_half) { return flaw_at_start(grid) }
+  if is_safe_after(grid, [], :surge) { return :needs_no_change }
+  win = shortest_finish(grid, [], unlimited_minutes) else return :cannot_be_won
+  if win.size > minutes { :needs_minutes(win.size) } else { none }
+}
+
+fn flaw_at_start(grid: Grid) -> Flaw {
   flows = flows_after(grid, [], :first_half)
   if flows.dark_towns(grid).first() is some(town) { return :starts_dark(town.name) }
   for line in 0..grid.lines.size {
     if flows.is_overloaded(grid, line) { return :starts_overloaded(line, flows.load(line)) }
   }
 
-  if is_safe_after(grid, [], :surge) { return :needs_no_change }
-  win = shortest_finish(grid, [], unlimited_minutes) else return :cannot_be_won
-  if win.size > minutes { :needs_minutes(win.size) } else { none }
+  panic("an unsafe grid has a dark town or an overloaded line")
 }
 
 pub fn Flaw.reason(self, grid: Grid) -> Text {
