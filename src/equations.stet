@@ -82,7 +82,9 @@ fn eliminate(row: [Int], pivot: [Int]) -> List<Int> {
   // On a full map these products overflow an Int, though what's left after dividing fits in one.
   difference = List.filled_by(last, i => i128(pivot[last]) * row[i] - i128(row[last]) * pivot[i])
   divisor = common_divisor(difference)
-  reduced = difference.map(factor => Int(factor / divisor))
+
+  // Dividing an i128 is slow, and there's seldom anything to divide by.
+  reduced = difference.map(factor => Int(if divisor == 1 { factor } else { factor / divisor }))
   prove every values: List<Int> {
     if dot(reduced, values, last) == 0 and dot(pivot, values, last + 1) == 0 {
       dot(row, values, last + 1) == 0
@@ -130,6 +132,7 @@ fn common_divisor(numbers: [i128]) -> i128 {
   for at, number in numbers {
     invariant divisor > 0 and every i in 0..at { numbers[i] % divisor == 0 }
 
+    if divisor == 1 { return 1 }
     divisor = gcd(divisor, number.abs())
   }
 
