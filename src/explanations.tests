@@ -255,7 +255,12 @@ fn expect_right_blames(puzzle: Puzzle) {
       :failed_in_surge => expect_right_blame_for_surge(puzzle, played, blame, edit known)
       :won => {
         missed = play_without(grid, round.moves, blame.switch)
-        expect missed.ending != :won
+
+        // A player's grid may be won with switches to spare, but none of the eight can.
+        is_any_needed =
+          round.moves.any(other => play_without(grid, round.moves, other).ending != :won)
+        expect is_any_needed or not puzzles.has(puzzle)
+        expect (missed.ending != :won) == is_any_needed
         expect not round.moves.any(
           other => is_better(grid, missed, play_without(grid, round.moves, other))
         )

@@ -1,5 +1,6 @@
+import ./grid_file
 import ./puzzle { puzzles }
-import ./samples { triangle }
+import ./samples { derby, triangle }
 
 test "tells each trip in turn, and who it leaves in the dark" {
   var grid = triangle()
@@ -75,4 +76,11 @@ test "a switch that would only have shrunk the blackout is explained by that" {
   expect explanation(grid, Attempt(grid, [6, 6]), 4).contains(
     "Had you opened DE just before halftime, the towns would have lost 100 MW instead of 145, though"
   )
+}
+
+test "a win with a switch to spare admits that the grid would have held without it" {
+  grid = grid_file.parse(derby + "station Deal at 3 1\nline BD resistance 1 limit 35 open").grid
+  expect explanation(grid, Attempt(grid, [2, 3]), 2)
+    == "The switch that mattered most was BD. Had you left BD open, the kettles would have put "
+      + "30 MW on AB instead of 17 1/7, against its limit of 35. The grid would have held."
 }
