@@ -4,7 +4,7 @@ At halftime every kettle in the country will switch on. You have a few minutes t
 switches on a small power grid, and every town must stay lit, within line limits, after each switch
 and through the surge. Power divides among all paths by their resistance, so connecting a line can
 overload one that was fine. The game prints each line's exact load, plays out any chain of failures
-and explains which switch mattered most. There are eight grids.
+and explains which switch mattered most. There are eight grids, and you can add your own.
 
     stet build
     tmp/main        # or tmp/main 4, to begin with the fourth grid
@@ -13,6 +13,39 @@ Type a command on each line: `open AB`, `close BC`, `halftime`, `undo`, `hint`, 
 `help` lists the rest. This wins the first grid:
 
     printf 'close BC\nhalftime\n' | tmp/main
+
+## Grids of your own
+`load FILE` plays a grid from a file. `export FILE` writes the current grid, as it starts, to a new
+file that you can change or share. FILE is the rest of what you type, so it may have spaces.
+
+    title Local Derby
+    briefing Bray needs a second way in.
+    minutes 2
+    station Ash at 1 1
+    town Bray at 2 1 uses 25 40
+    junction Cole at 1 2
+    line AB resistance 1 limit 35 closed
+    line AC resistance 1 limit 25
+    line BC resistance 2 limit 15 open
+
+| Row | What it gives |
+|-|-|
+| `title`, `briefing` | One of each, in printable ASCII: 1–40 characters, and 1–300. |
+| `minutes` | Just once: how many moves there's time for, 1–20. |
+| `station`, `junction`, `town` | A place. Its name is 2–8 ASCII letters, and begins with a capital that begins no other. `at` gives it a square of its own: 1–4 across, then 1–3 down. A town `uses` 1–999 MW now, and from that much to 999 at halftime. |
+| `line` | Joins two different places by their initials, with a `resistance` of 1–9 and a `limit` of 1–999 MW. Each pair has one line at most. `open` or `closed` gives it a switch, and ten switches is the most. |
+
+- Numbers are whole. Rows come in any order, and places and lines keep the file's order in the game.
+- Blank rows, rows beginning with `#`, extra spaces and tabs, and Windows line endings are ignored.
+  A file can have 100,000 bytes at most.
+- A line runs straight across or down if it can. Otherwise it turns once: at the corner level with
+  its first place if no place is there, and else at the other. It may not pass through a place, or
+  share a square on its way with another line. So if AB is blocked, BA may not be.
+- A bare `go` always means halftime. For a line GO, type `open GO`, `close GO` or `OG`.
+
+A grid loads if it starts safe, fails at halftime when it's left alone, and can be won in its
+minutes. Otherwise you're told why not, or which row to correct, and nothing changes. Your grids are
+numbered from 9, until you quit. Loading the title of one of yours again replaces it, unsolved.
 
 ## What's proved
 These hold for any grid, whenever the calculation finishes. They stop at the numbers and verdicts
@@ -66,15 +99,26 @@ line limits.
   That the search never misses a win, here or after a whistle, is only tested.
 - The line that's blamed, or offered as a remedy, is one that you threw or one that has a switch.
 
+**Loading and exporting** (src/vetting.stet, src/game.stet, src/main.stet)
+- A grid is judged fit exactly when it starts safe, is unsafe in the surge if it's left alone, and
+  the search finds a win that fits in its minutes. Only fit grids are loaded. That the search never
+  misses a win or a shorter one, and so never refuses a good grid, is only tested.
+- A town that "starts out dark", or a line that starts over its limit, is the first that does. A
+  grid "needs no change" exactly when it's safe both now and in the surge.
+- A load that's refused changes nothing. One that succeeds replaces none of your grids, except one
+  with the same title.
+- All that the program does to files is read them, and save new ones by a call that never overwrites.
+
 ## What's checked at run time
 The program stops, and gives no wrong answer, if a number overflows or the solver meets an equation
 that doesn't determine its unknown. It stops too if it needs a win for a hint or an explanation, and
-finds none. The tests show that none of these happens on the eight grids.
+finds none. The tests show that none of these happens on the eight grids, and try generated grids
+too, including 500 full maps with large numbers.
 
 ## What's only tested
 "Every position" means every round that can be reached on the eight grids, following just one order
 of any safe moves that could come in several. Other orders are tried at random, for hints and
-explanations.
+explanations. The same checks run on generated grids with up to four switches and four minutes.
 - Each of the eight grids starts safe, fails if it's left alone, and can be won in time. The
   calculation finishes, with no overflow, for every setting of their switches.
 - Each grid's printed loads, at the start and after a win, match numbers that were worked out apart
@@ -90,4 +134,10 @@ explanations.
   and count. A remedy is the first that leaves time to win, or else the first that's safe.
 - From every position, the hints win in as many steps as they say. The search agrees with trying
   every plan on small grids.
+- A file's rules, and the row that's blamed for a mistake, by examples. Each of the eight grids, and
+  generated ones, is read back from its export just as it was (src/grid_file.tests).
+- On 600 generated grids, whether one is fit, can't be won or needs more minutes agrees with trying
+  every move (src/vetting.tests).
+- Replies come within two seconds on a full map where the search has to try all 1,024 settings, and
+  for the largest files, a pipe and a device (test/files.sh).
 - The reading of commands, the list of solved grids and the rest of what's printed, by examples.
