@@ -1,11 +1,10 @@
 # Notes
 
 ## Open questions about the spec
-- A loaded grid can be won with switches to spare, so that no single one would have been missed. The
-  explanation still names one as having "mattered most", and says truly that the grid would have
-  held without it. Should it have words of its own? The ticket leaves explanations as they are.
-- Exact loads on a large grid can make a table wider than the 79 columns that the eight grids fit.
-  The ticket's last case shows that, so tables aren't narrowed. Should they be?
+- In decimals, two numbers that differ by less than a tenth can look alike, as in "35.0 MW, over its
+  limit of 35", "jumps from 20.0 to 20.0" or "35.0 MW on AB instead of 35.0". The words follow the
+  exact loads, which `fractions` shows. Should such a sentence say "just over", or give more digits?
+  The ticket asks for the nearest tenth, and for no new words.
 
 ## Rules that must always hold
 1. No power appears or vanishes: what enters each place is exactly what leaves it or is used there.
@@ -26,6 +25,8 @@
     within two seconds.
 12. An exported grid loads, and looks and plays just like the original. Exporting never overwrites
     anything, and leaves the round alone.
+13. The game works with exact loads. My choice of decimals or fractions never changes a win, a trip,
+    a hint or the switch that mattered most.
 
 ## Other rules
 - Stations have no limits. All push equally hard, and resistance decides how much each one supplies.
@@ -44,6 +45,8 @@
     player's latest switch without which the first line to trip would have been fine; the switch
     whose replay helps most; the first switch of a shortest win "from the start", in those words.
   - Replays are ranked by how they end, then by the megawatts that go dark, then by peak strain.
+- A win with switches to spare still names one that "mattered most", and says that the grid would
+  have held without it.
 - A line that's over its limit, and only saved by another's trip, isn't "fine". It must be within
   its limit as the kettles go on, which is the load that's quoted.
 - There's "time to win" if the minutes left are enough, with no move taken back.
@@ -55,6 +58,16 @@
 - A refused command costs no time. Undo and hints are free. After halftime, the first undo takes
   back just the whistle.
 - Percentages on the map are rounded up, so a line shows more than 100% exactly when it's overloaded.
+- `decimals` and `fractions` are free, and work even when the round is over. Each says "Loads are
+  now shown as decimals." or "...as fractions.", even if they were already, and shows the round as
+  it stands, without the heading and briefing.
+- The game begins with fractions, and my choice lasts until I change it or quit.
+- In decimals, a load is rounded to the nearest tenth, and a half goes up. That goes for tables,
+  chains of failures, explanations and the refusal of a grid that starts over a limit. Limits, what
+  towns use or lose, the map and exported files are the same either way.
+- Exact loads decide a table's `!`, and words such as "jumps" and "just the same", even in decimals.
+- In a table, whole parts of up to three digits line up, and a fourth digit pushes its load right.
+- A table may be wider than 79 columns, and is never narrowed or wrapped.
 - Any grid can be played at any time. Nothing is saved between runs.
 - FILE is any path, taken from the folder where the game was started. `~` and quotes mean nothing
   special. A reply shows U+FFFD in place of any control character in it, other than a tab.
