@@ -26,6 +26,28 @@ pub fn Fraction.percent(self) -> Int {
   (@numerator * 100).ceil_div(@denominator)
 }
 
+type Tenths = Decimal(1)
+
+fn Fraction.nearest_tenth(self) -> Tenths {
+  // It's within half a tenth, and a half goes up.
+  claim (2 * result.units - 1) * @denominator
+    <= 20 * @numerator
+    < (2 * result.units + 1) * @denominator
+
+  Tenths.from_ratio(@numerator, @denominator, :half_up)
+    else panic("a load is far below 2^63 tenths")
+}
+
+// How loads are written for the player. It plays no part in working them out or comparing them.
+pub type Notation = fractions | decimals
+
+pub fn Fraction.text_in(self, notation: Notation) -> Text {
+  match notation {
+    :fractions => @text()
+    :decimals => @nearest_tenth().text()
+  }
+}
+
 // A mixed number, such as 12 3/7, is easy to compare with a limit.
 pub Fraction is Shown {
   fn text(self) -> Text {
@@ -39,6 +61,21 @@ pub Fraction is Shown {
 test "a fraction is shown as a mixed number in lowest terms" {
   expect "{Fraction(174, 14)}, {Fraction(2, 6)}, {Fraction(8, 2)}, {Fraction(0, 5)}"
     == "12 3/7, 1/3, 4, 0"
+}
+
+test "a decimal is rounded to the nearest tenth, and a half goes up" {
+  (numerator, denominator, shown) = each(
+    (87, 7, "12.4"),
+    (25, 4, "6.3"),
+    (1, 3, "0.3"),
+    (25, 1, "25.0"),
+    (0, 1, "0.0"),
+    (1, 21, "0.0"),
+    (1, 20, "0.1"),
+    (19_999, 20, "1000.0"),
+    (2.pow(60) - 1, 2.pow(62), "0.2"),  // A float couldn't tell this from a quarter.
+  )
+  expect Fraction(numerator, denominator).text_in(:decimals) == shown
 }
 
 test "fractions compare by value" {
