@@ -1,4 +1,5 @@
 // Reads what the player types.
+import ./fraction { Notation }
 
 pub type Verb = open | close | toggle
 
@@ -9,6 +10,7 @@ pub type Command =
   | restart
   | hint
   | look
+  | show_as(Notation)
   | grids
   | grid(number: Int)
   | next
@@ -28,6 +30,8 @@ pub const help = """
     undo, restart      take back your last step, or all of them
     hint               ask what to do next
     look               show the grid again
+    decimals           show loads as decimals, such as 12.4
+    fractions          show loads as fractions, such as 12 3/7
     grids              list the grids
     grid 3, next       play another grid
     load FILE          play a grid of your own
@@ -45,6 +49,8 @@ pub fn parse(typed: Str) -> Command? {
     ["restart"] => :restart
     ["hint"] => :hint
     ["look"] => :look
+    ["decimals"] => :show_as(:decimals)
+    ["fractions"] => :show_as(:fractions)
     ["grids"] => :grids
     ["grid", number] => :grid(try number.to_int())
     ["next"] => :next
@@ -65,6 +71,7 @@ test "case and spacing don't matter" {
   expect parse("bc") == :switch(:toggle, "BC")
   expect parse("Go") == :halftime
   expect parse("grid 3") == :grid(3)
+  expect parse("DECIMALS") == :show_as(:decimals)
 }
 
 test "a file's name is the rest of the line, trimmed" {
@@ -76,4 +83,5 @@ test "anything else isn't a command" {
   expect parse(
     each("", "open", "open ab bc", "grid three", "brew tea", "load", "export ", "exports a")
   ) is none
+  expect parse("decimals 2") is none
 }

@@ -2,6 +2,7 @@
 import ./command { Verb }
 import ./diagram
 import ./disk
+import ./fraction { Notation }
 import ./grid_file
 import ./puzzle { Puzzle, puzzles }
 import ./round { Refusal, Round }
@@ -14,7 +15,13 @@ import ./vetting { find_flaw }
 pub type GridNumber = Int where 1 <= it <= puzzles.size
 
 // The grids that the player has loaded are numbered after the game's own.
-pub type Game { number: Int, round: Round, solved: Set<Int> = Set(), loaded: List<Puzzle> = [] }
+pub type Game {
+  number: Int,
+  round: Round,
+  solved: Set<Int> = Set(),
+  loaded: List<Puzzle> = [],
+  notation: Notation = :fractions,
+}
   claim 1 <= @number <= puzzles.size + @loaded.size
   claim every own in @loaded { find_flaw(own.grid, own.minutes) is none }
 
@@ -49,6 +56,7 @@ pub fn Game.respond(edit self, typed: Str) -> Reply {
     :restart => @start(@number)
     :hint => @hint()
     :look => @briefing()
+    :show_as(notation) => @show_as(notation)
     :grids => @grid_list()
     :grid(number) => @start(number)
     :next => @start(@number + 1)
@@ -94,6 +102,11 @@ fn Game.hint(self) -> Text {
   line = route.rest.first() else return "The grid is ready. Try: halftime"
   verb = if @round.closed()[line] { "open" } else { "close" }
   "You're {route.rest.size.with_noun("switch", "switches")} from a win. Try: {verb} {grid.line_name(line)}"
+}
+
+fn Game.show_as(edit self, notation: Notation) -> Text {
+  @notation = notation
+  "Loads are now shown as {notation.name}.\n\n{@view()}"
 }
 
 fn Game.start(edit self, number: Int) -> Text {
@@ -142,7 +155,7 @@ fn Game.briefing(self) -> Text {
 
 // The round, and what to do next if it's over.
 fn Game.view(self) -> Text {
-  shown = screen.show(@round)
+  shown = screen.show(@round, @notation)
   ending = @round.ending else return shown
   advice = if ending != :won {
     "Type undo or restart."

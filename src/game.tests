@@ -158,6 +158,22 @@ test "each grid is won with the loads that are known to be right" {
     )
 }
 
+test "decimals and fractions show the round as it stands, at no cost, even when it's over" {
+  played = each("look", "bc", "bc, bc", "ab", "go", "bc, go")
+  chosen = each("decimals", "fractions")
+  looked = play(1, "{chosen}, {played}, look")
+  view = looked.cut_text("\n\n").1 else panic("a briefing has no round")
+  expect play(1, "{each("decimals", "fractions")}, {played}, {chosen}")
+    == "Loads are now shown as {chosen}.\n\n{view}"
+  expect (looked == play(1, "{played}, look")) == (chosen == "fractions")
+}
+
+test "decimals last through moves, undos, restarts and other grids" {
+  shown = play(4, "decimals, {each("next", "BC, undo, grid 5", "go, restart, next, restart")}")
+  expect loads_below(shown, "MW now") == "45.0, 35.0, -, -, 55.0, 3.8, 1.3, 3.8, 21.3"
+  expect loads_below(shown, "At halftime") == "67.3, 47.3, -, -, 77.7, 3.7, 1.4, 3.7, 31.3"
+}
+
 // The explanation that ends a game, on one line.
 fn explained(number: GridNumber, commands: Str) -> Text {
   reply = play(number, commands)

@@ -76,6 +76,17 @@ test "the help lists load and export" with scenarios {
   })
 }
 
+test "the help lists decimals and fractions after look" with scenarios {
+  scenarios.run(main, autostart: false, () => {
+    expect reply_to("decimals, help").contains("""
+      show the grid again
+        decimals           show loads as decimals, such as 12.4
+        fractions          show loads as fractions, such as 12 3/7
+        grids              list the grids
+      """)
+  })
+}
+
 test "my grid is numbered 9, and counts wherever the eight do, until I quit" with scenarios {
   scenarios.run(main, autostart: false, () => {
     write_file("derby.grid", derby)

@@ -1,5 +1,6 @@
 // Reads what the game prints, for the other tests.
 import ./flows { Flows }
+import ./fraction { Notation }
 
 // What the text has in place of each _ in the pattern, or none if it doesn't fit.
 pub fn blanks(text: Str, pattern: Str) -> List<Text>? {
@@ -31,10 +32,19 @@ pub fn column(shown: Str, heading: Str) -> List<Text> {
   rows[1..].map(row => copy row[left..if is_last { row.size } else { right }].trim())
 }
 
-// The text is the line's load, as a mixed number in lowest terms.
-pub fn is_load(text: Str, flows: Flows, line: Size) -> Bool {
+// The text is the line's load, as a mixed number in lowest terms or to the nearest tenth.
+pub fn is_load(text: Str, flows: Flows, line: Size, notation: Notation) -> Bool {
+  flow = flows.by_line[line].abs()
+  if notation == :decimals { return text == by_long_division(flow, flows.denominator) }
   mixed_number(text) is some((numerator, denominator))
-    and numerator * flows.denominator == flows.by_line[line].abs() * denominator
+    and numerator * flows.denominator == flow * denominator
+}
+
+// Works out two digits after the point, and rounds up if the second is 5 or more.
+fn by_long_division(numerator: Int, denominator: Int) -> Text {
+  hundredths = i128(numerator) * 100 / denominator
+  tenths = hundredths / 10 + if hundredths % 10 >= 5 { 1 } else { 0 }
+  "{tenths / 10}.{tenths % 10}"
 }
 
 fn mixed_number(text: Str) -> (Int, Int)? {

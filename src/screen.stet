@@ -2,14 +2,15 @@
 import unicode/wrapping
 import ./attempt { Attempt, flows_after }
 import ./diagram
+import ./fraction { Notation }
 import ./round { Round }
 import ./story
 import ./tables
 
 const width = 79
 
-pub fn show(round: Round) -> Text {
-  sections = if round.ending is none { in_play(round) } else { ended(round) }
+pub fn show(round: Round, notation: Notation) -> Text {
+  sections = if round.ending is none { in_play(round, notation) } else { ended(round, notation) }
   sections.join("\n\n")
 }
 
@@ -26,18 +27,16 @@ pub fn wrap(text: Str, indent: Str = "") -> Text {
 
 // Only the untouched grid has a forecast, which leaves the player to judge what their moves will
 // do.
-fn in_play(round: Round) -> List<Text> {
+fn in_play(round: Round, notation: Notation) -> List<Text> {
   grid = round.grid
   moves = round.moves
   now = flows_after(grid, moves, :first_half)
   loads = if moves.is_empty() {
-    tables.loads(grid, now.closed, [
-      ("MW now", now),
-      ("At halftime", flows_after(grid, [], :surge)),
-    ])
+    forecast = flows_after(grid, [], :surge)
+    tables.loads(grid, now.closed, [("MW now", now), ("At halftime", forecast)], notation)
   } else {
     before = flows_after(grid, moves[..moves.size - 1], :first_half)
-    tables.loads(grid, now.closed, [("MW before", before), ("MW now", now)])
+    tables.loads(grid, now.closed, [("MW before", before), ("MW now", now)], notation)
   }
 
   [diagram.draw(grid, now, now.closed), loads, tables.demands(grid), time_left(round)]
@@ -52,7 +51,7 @@ pub fn time_left(round: Round) -> Text {
   "{minutes.with_noun("minute", "minutes")} to go. Throw a switch, or type halftime."
 }
 
-fn ended(round: Round) -> List<Text> {
+fn ended(round: Round, notation: Notation) -> List<Text> {
   grid = round.grid
   attempt = Attempt(grid, round.moves)
   peak = attempt.peak()
@@ -60,10 +59,14 @@ fn ended(round: Round) -> List<Text> {
   if round.is_after_whistle() {
     before = flows_after(grid, round.moves, :first_half)
     sections.push("The whistle blows, and every kettle in the country clicks on.")
-    sections.push(tables.loads(grid, peak.closed, [("MW before", before), ("At halftime", peak)]))
+    sections.push(
+      tables.loads(grid, peak.closed, [("MW before", before), ("At halftime", peak)], notation)
+    )
   } else {
     before = flows_after(grid, round.moves[..round.moves.size - 1], :first_half)
-    sections.push(tables.loads(grid, peak.closed, [("MW before", before), ("MW after", peak)]))
+    sections.push(
+      tables.loads(grid, peak.closed, [("MW before", before), ("MW after", peak)], notation)
+    )
   }
 
   sections.push(outcome(round, attempt))

@@ -6,18 +6,19 @@ import ./samples { loadable_puzzle, positions, triangle }
 
 test "the forecast gives way to the last move's effect" {
   var round = Round(triangle(), 1)
-  expect show(round)
+  expect show(round, :fractions)
     .contains("MW now  At halftime\nAB    Ash-Bray   closed        1     35   20      40 !\n")
-  expect show(round).ends_with("1 minute to go. Throw a switch, or type halftime.")
+  expect show(round, :fractions).ends_with("1 minute to go. Throw a switch, or type halftime.")
   round.throw_switch(2)
-  expect show(round).contains("BC    Bray-Cole  closed        2     20    -          3 3/4\n")
-  expect show(round).ends_with("Type halftime, or undo.")
+  expect show(round, :fractions)
+    .contains("BC    Bray-Cole  closed        2     20    -          3 3/4\n")
+  expect show(round, :fractions).ends_with("Type halftime, or undo.")
 }
 
 test "a lost round shows the chain of failures, the damage and the switch that mattered" {
   var round = Round(triangle(), 1)
   round.blow_whistle()
-  shown = show(round)
+  shown = show(round, :fractions)
   expect shown.contains("The grid fails.\n- AB carries 40 MW, over its limit of 35, and trips.\n")
   expect shown.contains("[Ash] x x x AB* x x x(Bray)")
   expect shown.contains("The switch that mattered most was BC.")
@@ -34,7 +35,7 @@ test "every position fits the screen, and every ending is explained" {
     rounds = positions(puzzle)
     expect rounds.any(round => round.ending == :won)
     for round in rounds {
-      shown = show(round)
+      shown = show(round, :fractions)
       expect shown.lines().all(line => line.size <= width)
       ending = round.ending else {
         minutes = puzzle.minutes - round.moves.size
@@ -52,7 +53,7 @@ test "every position fits the screen, and every ending is explained" {
 }
 
 // The column has the loads that these moves lead to, and marks just those that are over the limit.
-fn expect_loads(cells: [Text], grid: Grid, moves: [Size], period: Period) {
+fn expect_loads(cells: [Text], grid: Grid, moves: [Size], period: Period, notation: Notation) {
   flows = Flows(grid, grid.closed_after(moves), period)
   expect cells.size == grid.lines.size
   for line, cell in cells {
@@ -61,12 +62,13 @@ fn expect_loads(cells: [Text], grid: Grid, moves: [Size], period: Period) {
       continue
     }
 
-    expect is_load(cell.trim_suffix(" !"), flows, line)
+    expect is_load(cell.trim_suffix(" !"), flows, line, notation)
     expect cell.ends_with(" !") == flows.is_overloaded(grid, line)
   }
 }
 
-fn expect_true_table(round: Round, shown: Str) {
+fn expect_true_table(round: Round, notation: Notation) {
+  shown = show(round, notation)
   grid = round.grid
   moves = round.moves
   ends = grid.lines.map(line => (grid.places[line.from].name, grid.places[line.to].name))
@@ -81,22 +83,23 @@ fn expect_true_table(round: Round, shown: Str) {
   }
 
   if round.is_after_whistle() {
-    expect_loads(column(shown, "MW before"), grid, moves, :first_half)
-    expect_loads(column(shown, "At halftime"), grid, moves, :surge)
+    expect_loads(column(shown, "MW before"), grid, moves, :first_half, notation)
+    expect_loads(column(shown, "At halftime"), grid, moves, :surge, notation)
   } else if moves.is_empty() {
-    expect_loads(column(shown, "MW now"), grid, moves, :first_half)
-    expect_loads(column(shown, "At halftime"), grid, moves, :surge)
+    expect_loads(column(shown, "MW now"), grid, moves, :first_half, notation)
+    expect_loads(column(shown, "At halftime"), grid, moves, :surge, notation)
   } else {
     heading = if round.ending is none { "MW now" } else { "MW after" }
-    expect_loads(column(shown, "MW before"), grid, moves[..moves.size - 1], :first_half)
-    expect_loads(column(shown, heading), grid, moves, :first_half)
+    expect_loads(column(shown, "MW before"), grid, moves[..moves.size - 1], :first_half, notation)
+    expect_loads(column(shown, heading), grid, moves, :first_half, notation)
   }
 }
 
-test "in every position, the table has each line's switch, limit and exact loads" {
+test "in every position, the table has each line's switch, limit and loads" {
   set_time_limit(120s)
+  notation = each(Notation.all)
   for puzzle in puzzles {
-    for round in positions(puzzle) { expect_true_table(round, show(round)) }
+    for round in positions(puzzle) { expect_true_table(round, notation) }
   }
 }
 
@@ -136,7 +139,7 @@ fn expect_true_line(map: [Str], round: Round, flows: Flows, index: Size) {
 // A round that has ended shows the grid after its last trip.
 fn expect_true_map(round: Round) {
   // There's a gap in the map if nothing joins its top to its bottom.
-  shown = show(round)
+  shown = show(round, :fractions)
   map = shown.split_text("\n\n")
     .filter(text => text.bytes.any(byte => byte is '[' | '(' | '<'))
     .join("\n\n")
@@ -160,7 +163,7 @@ test "in every position, each line on the map joins its ends, and points where i
 fn expect_true_events(round: Round) {
   grid = round.grid
   period: Period = if round.is_after_whistle() { :surge } else { :first_half }
-  told = section(show(round), "The grid fails.").join("\n").replace("\n  ", " ")
+  told = section(show(round, :fractions), "The grid fails.").join("\n").replace("\n  ", " ")
   var closed = round.closed(), dark = List<Text>()
   var flows = Flows(grid, closed, period), before = flows
   for event in told.split_text("\n- ").list()[1..] {
@@ -181,10 +184,10 @@ fn expect_true_events(round: Round) {
     expect dark.sorted() == flows.dark_towns(grid).map(town => town.name).sorted()
     expect closed[line] and flows.is_overloaded(grid, line) and limit == "{grid.lines[line].limit}"
     if blanks(loads, "from _ to _") is some([earlier, later]) {
-      expect is_load(earlier, before, line) and is_load(later, flows, line)
+      expect is_load(earlier, before, line, :fractions) and is_load(later, flows, line, :fractions)
       expect verb == "jumps" and flows.load(line).is_above(before.load(line))
     } else {
-      expect verb == "carries" and is_load(loads, flows, line)
+      expect verb == "carries" and is_load(loads, flows, line, :fractions)
     }
 
     closed[line] = false
@@ -207,7 +210,7 @@ test "in every lost round, the trips and blackouts are told in order, with their
 test "the table, the map and the events are true in every position of a player's grid" (seed: u32) {
   set_time_limit(120s)
   for round in positions(loadable_puzzle(seed)) {
-    expect_true_table(round, show(round))
+    for notation in Notation.all { expect_true_table(round, notation) }
     expect_true_map(round)
     if round.ending is some(ending) and ending != :won { expect_true_events(round) }
   }

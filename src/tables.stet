@@ -1,10 +1,16 @@
 // Tables of each line's load and each town's demand.
 import unicode
 import ./flows { Flows }
+import ./fraction { Notation }
 import ./grid { Grid, Period }
 
 // Each of the `columns` is a heading, and the flows whose loads go below it.
-pub fn loads(grid: Grid, is_set_closed: [Bool], columns: [(Text, Flows)]) -> Text {
+pub fn loads(
+  grid: Grid,
+  is_set_closed: [Bool],
+  columns: [(Text, Flows)],
+  notation: Notation,
+) -> Text {
   var headings: List<Text> = ["Line", "Joins", "Switch", "Resist.", "Limit"]
   for (heading, _) in columns { headings.push(heading) }
 
@@ -17,7 +23,7 @@ pub fn loads(grid: Grid, is_set_closed: [Bool], columns: [(Text, Flows)]) -> Tex
       "{line.resistance}",
       "{line.limit}",
     ]
-    for (_, flows) in columns { row.push(load_cell(grid, flows, index)) }
+    for (_, flows) in columns { row.push(load_cell(grid, flows, index, notation)) }
 
     rows.push(row)
   }
@@ -25,12 +31,12 @@ pub fn loads(grid: Grid, is_set_closed: [Bool], columns: [(Text, Flows)]) -> Tex
   unicode.format_table(rows, [:left, :left, :left, :right, :right]).trim_end()
 }
 
-fn load_cell(grid: Grid, flows: Flows, index: Size) -> Text {
+fn load_cell(grid: Grid, flows: Flows, index: Size, notation: Notation) -> Text {
   if not flows.closed[index] { return "  -" }
 
   // The whole parts line up, so that a column is easy to scan.
-  load = "{flows.load(index)}"
-  whole = load.cut(' ').0
+  load = flows.load(index).text_in(notation)
+  whole = load.cut(if notation == :decimals { '.' } else { ' ' }).0
   indent = if whole.has('/') { 4 } else { max(3 - whole.size, 0) }
   warning = if flows.is_overloaded(grid, index) { " !" } else { "" }
   "{" ".repeat(indent)}{load}{warning}"
