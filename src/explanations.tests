@@ -1,6 +1,7 @@
 // Reads each explanation as a player would, plays out what it supposes, and expects what it says.
 import ./attempt { Attempt, is_safe_after }
 import ./blame { Blame }
+import ./fraction { Notation }
 import ./game { GridNumber }
 import ./grid { Grid }
 import ./puzzle { Puzzle, puzzles }
@@ -50,7 +51,7 @@ fn expect_break(grid: Grid, played: Attempt, action: Str, damage: Str) {
 }
 
 // Checks what follows "Had you ...,".
-fn expect_replay(grid: Grid, played: Attempt, replay: Attempt, told: Str) {
+fn expect_replay(grid: Grid, played: Attempt, replay: Attempt, told: Str, notation: Notation) {
   blackout = "the towns would have lost _ MW instead of _, though the surge would still have _."
   loads = "the kettles would have put _ MW on _ _, against its limit of _. _"
   if blanks(told, blackout) is some([replayed_lost, lost, damage]) {
@@ -60,9 +61,11 @@ fn expect_replay(grid: Grid, played: Attempt, replay: Attempt, told: Str) {
     expect_damage(grid, replay, damage)
   } else if blanks(told, loads) is some([replayed_load, name, comparison, limit, outcome]) {
     line = line_named(grid, name)
-    load = "{played.peak().load(line)}"
-    expect replayed_load == "{replay.peak().load(line)}" and limit == "{grid.lines[line].limit}"
-    expect comparison == if load == replayed_load { "just the same" } else { "instead of {load}" }
+    load = played.peak().load(line)
+    replayed = replay.peak().load(line)
+    expect replayed_load == replayed.text_in(notation) and limit == "{grid.lines[line].limit}"
+    expect comparison
+      == if load == replayed { "just the same" } else { "instead of {load.text_in(notation)}" }
     if blanks(outcome, "The surge would _have _.") is some([_, damage]) {
       expect replay.ending == :failed_in_surge
       expect_damage(grid, replay, damage)
@@ -77,7 +80,7 @@ fn expect_replay(grid: Grid, played: Attempt, replay: Attempt, told: Str) {
 }
 
 // Checks the reason that an explanation gives, and returns the plan that it supposes.
-fn expect_true_reason(grid: Grid, played: Attempt, told: Str) -> List<Size> {
+fn expect_true_reason(grid: Grid, played: Attempt, told: Str, notation: Notation) -> List<Size> {
   // A player goes on from where they stood, unless they're told otherwise.
   moves: List<Size> = if told.contains("from the start") { [] } else { played.moves }
   backfire = "_ would have been fine at _ MW, but _ raised that to _. "
@@ -93,18 +96,19 @@ fn expect_true_reason(grid: Grid, played: Attempt, told: Str) -> List<Size> {
     expect play_on(grid, [], action).moves == [line_named(grid, switch)]
     expect replay.peak().closed[line] and not replay.peak().is_overloaded(grid, line)
     expect replay.cascade.trips.all(trip => not trip.lines.has(line))
-    expect replayed_load == "{replay.peak().load(line)}" and load == "{played.peak().load(line)}"
+    expect replayed_load == replay.peak().load(line).text_in(notation)
+    expect load == played.peak().load(line).text_in(notation)
     replay.moves
   } else if blanks(told, "Had you left _ _, _") is some([name, setting, rest]) {
     switch = line_named(grid, name)
     expect setting == grid.lines[switch].switch.name
     replay = play_without(grid, moves, switch)
-    expect_replay(grid, played, replay, rest)
+    expect_replay(grid, played, replay, rest, notation)
     replay.moves
   } else if blanks(told, "Had you _ _ _, _") is some([verb, name, timing, rest]) {
     expect timing is "just before halftime" | "with one more minute"
     replay = play_on(grid, moves, "{verb} {name}")
-    expect_replay(grid, played, replay, rest)
+    expect_replay(grid, played, replay, rest, notation)
     replay.moves
   } else if blanks(told, "All was well until _ _ _._") is some([verb, name, damage, advice]) {
     expect_break(grid, played, "{verb} {name}", damage)
@@ -139,9 +143,14 @@ fn expect_true_reason(grid: Grid, played: Attempt, told: Str) -> List<Size> {
 
 // Returns the plan that it supposes.
 fn expect_true_explanation(puzzle: Puzzle, played: Attempt) -> List<Size> {
-  whole = explanation(puzzle.grid, played, puzzle.minutes)
-  told = whole.cut_text(". ").1 else panic("an explanation gives no reason")
-  plan = expect_true_reason(puzzle.grid, played, told)
+  (named, some(told)) = explanation(puzzle.grid, played, puzzle.minutes, :fractions).cut_text(". ")
+    else panic("an explanation gives no reason")
+  plan = expect_true_reason(puzzle.grid, played, told, :fractions)
+
+  // In decimals, it names the same switch and supposes the same plan.
+  rounded = explanation(puzzle.grid, played, puzzle.minutes, :decimals)
+  expect rounded.strip_prefix("{named}. ") is some(reason)
+    and expect_true_reason(puzzle.grid, played, reason, :decimals) == plan
 
   // A real round accepts each move. It has an extra minute only if the words ask for one.
   asks_for_a_minute = told.contains("one more minute")
@@ -248,7 +257,7 @@ fn expect_right_blames(puzzle: Puzzle) {
     ending = round.ending else continue
     played = Attempt(grid, round.moves)
     blame = Blame(grid, played, puzzle.minutes)
-    expect explanation(grid, played, puzzle.minutes)
+    expect explanation(grid, played, puzzle.minutes, :fractions)
       .starts_with("The switch that mattered most was {grid.line_name(blame.switch)}. ")
     match ending {
       :failed_at_switch => expect blame.switch == round.moves.last()
@@ -329,7 +338,7 @@ fn expect_right_remedies(puzzle: Puzzle) {
     winning =
       safe.filter(other => moves_to_win(puzzle, earlier + [other, move], edit known) is not none)
 
-    told = explanation(grid, Attempt(grid, round.moves), puzzle.minutes)
+    told = explanation(grid, Attempt(grid, round.moves), puzzle.minutes, :fractions)
     offered = blanks(told, "_ safe after _ _.").map(words => line_named(grid, words[2]))
     expect offered == (winning.first() else safe.first())
   }

@@ -69,14 +69,14 @@ fn ended(round: Round, notation: Notation) -> List<Text> {
     )
   }
 
-  sections.push(outcome(round, attempt))
+  sections.push(outcome(round, attempt, notation))
   sections.push(diagram.draw(grid, attempt.cascade.settled, peak.closed))
-  sections.push(paragraph(story.explanation(grid, attempt, round.minutes)))
+  sections.push(paragraph(story.explanation(grid, attempt, round.minutes, notation)))
   sections
 }
 
-fn outcome(round: Round, attempt: Attempt) -> Text {
+fn outcome(round: Round, attempt: Attempt, notation: Notation) -> Text {
   if attempt.ending == :won { return "The grid holds. Tea for everyone!" }
-  events = story.chain_of_failures(round.grid, attempt.cascade)
+  events = story.chain_of_failures(round.grid, attempt.cascade, notation)
   "The grid fails.\n" + events.map(event => paragraph("- {event}", indent: "  ")).join("\n")
 }

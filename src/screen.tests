@@ -31,11 +31,12 @@ test "a mixed number stays on one line" {
 
 test "every position fits the screen, and every ending is explained" {
   set_time_limit(120s)
+  notation = each(Notation.all)
   for puzzle in puzzles {
     rounds = positions(puzzle)
     expect rounds.any(round => round.ending == :won)
     for round in rounds {
-      shown = show(round, :fractions)
+      shown = show(round, notation)
       expect shown.lines().all(line => line.size <= width)
       ending = round.ending else {
         minutes = puzzle.minutes - round.moves.size
@@ -45,7 +46,7 @@ test "every position fits the screen, and every ending is explained" {
       }
 
       expect section(shown, "The switch that mattered most was").join(" ")
-        == story.explanation(round.grid, Attempt(round.grid, round.moves), puzzle.minutes)
+        == story.explanation(round.grid, Attempt(round.grid, round.moves), puzzle.minutes, notation)
       expect shown.contains("The grid holds.") == (ending == :won)
       expect shown.contains("The grid fails.\n- ") == (ending != :won)
     }
@@ -160,10 +161,10 @@ test "in every position, each line on the map joins its ends, and points where i
 }
 
 // Goes through the events as they're told, opening each line that's said to trip.
-fn expect_true_events(round: Round) {
+fn expect_true_events(round: Round, notation: Notation) {
   grid = round.grid
   period: Period = if round.is_after_whistle() { :surge } else { :first_half }
-  told = section(show(round, :fractions), "The grid fails.").join("\n").replace("\n  ", " ")
+  told = section(show(round, notation), "The grid fails.").join("\n").replace("\n  ", " ")
   var closed = round.closed(), dark = List<Text>()
   var flows = Flows(grid, closed, period), before = flows
   for event in told.split_text("\n- ").list()[1..] {
@@ -184,10 +185,10 @@ fn expect_true_events(round: Round) {
     expect dark.sorted() == flows.dark_towns(grid).map(town => town.name).sorted()
     expect closed[line] and flows.is_overloaded(grid, line) and limit == "{grid.lines[line].limit}"
     if blanks(loads, "from _ to _") is some([earlier, later]) {
-      expect is_load(earlier, before, line, :fractions) and is_load(later, flows, line, :fractions)
+      expect is_load(earlier, before, line, notation) and is_load(later, flows, line, notation)
       expect verb == "jumps" and flows.load(line).is_above(before.load(line))
     } else {
-      expect verb == "carries" and is_load(loads, flows, line, :fractions)
+      expect verb == "carries" and is_load(loads, flows, line, notation)
     }
 
     closed[line] = false
@@ -200,9 +201,10 @@ fn expect_true_events(round: Round) {
 
 test "in every lost round, the trips and blackouts are told in order, with their real loads" {
   set_time_limit(120s)
+  notation = each(Notation.all)
   for puzzle in puzzles {
     for round in positions(puzzle) {
-      if round.ending is some(ending) and ending != :won { expect_true_events(round) }
+      if round.ending is some(ending) and ending != :won { expect_true_events(round, notation) }
     }
   }
 }
@@ -210,8 +212,10 @@ test "in every lost round, the trips and blackouts are told in order, with their
 test "the table, the map and the events are true in every position of a player's grid" (seed: u32) {
   set_time_limit(120s)
   for round in positions(loadable_puzzle(seed)) {
-    for notation in Notation.all { expect_true_table(round, notation) }
     expect_true_map(round)
-    if round.ending is some(ending) and ending != :won { expect_true_events(round) }
+    for notation in Notation.all {
+      expect_true_table(round, notation)
+      if round.ending is some(ending) and ending != :won { expect_true_events(round, notation) }
+    }
   }
 }

@@ -2,10 +2,11 @@
 import ./attempt { Attempt }
 import ./blame { Blame }
 import ./cascade { Cascade }
+import ./fraction { Notation }
 import ./grid { Grid, Place }
 
 // Tells a chain of failures, with a sentence for each event.
-pub fn chain_of_failures(grid: Grid, cascade: Cascade) -> List<Text> {
+pub fn chain_of_failures(grid: Grid, cascade: Cascade, notation: Notation) -> List<Text> {
   var events = List<Text>(), dark = List<Place>()
   for step in 0..=cascade.trips.size {
     flows = cascade.after(step)
@@ -16,13 +17,14 @@ pub fn chain_of_failures(grid: Grid, cascade: Cascade) -> List<Text> {
     for line in trip.lines {
       load = flows.load(line)
       change = if step > 0 and load.is_above(cascade.after(step - 1).load(line)) {
-        "jumps from {cascade.after(step - 1).load(line)} to"
+        "jumps from {cascade.after(step - 1).load(line).text_in(notation)} to"
       } else {
         "carries"
       }
 
       events.push(
-        "{grid.line_name(line)} {change} {load} MW, over its limit of {grid.lines[line].limit}, and trips."
+        "{grid.line_name(line)} {change} {load.text_in(notation)} MW, "
+          + "over its limit of {grid.lines[line].limit}, and trips."
       )
     }
   }
@@ -31,15 +33,16 @@ pub fn chain_of_failures(grid: Grid, cascade: Cascade) -> List<Text> {
 }
 
 // Explains which switch mattered most, on a grid that allows `minutes` moves.
-pub fn explanation(grid: Grid, attempt: Attempt, minutes: Size) -> Text {
+pub fn explanation(grid: Grid, attempt: Attempt, minutes: Size, notation: Notation) -> Text {
   blame = Blame(grid, attempt, minutes)
   why = match blame.reason {
     :broke_the_grid(safe_after) => explain_break(grid, attempt, safe_after, minutes)
-    :changes_the_ending(replay) => explain_replay(grid, attempt, blame.switch, replay, minutes)
+    :changes_the_ending(replay) =>
+      explain_replay(grid, attempt, blame.switch, replay, minutes, notation)
     :whistled_too_soon(move_count) =>
       "You called halftime too soon. You were {move_count.with_noun("move", "moves")} from a win, "
         + "beginning with {doing(grid, attempt.moves, blame.switch)}."
-    :backfired(replay) => explain_backfire(grid, attempt, blame.switch, replay)
+    :backfired(replay) => explain_backfire(grid, attempt, blame.switch, replay, notation)
     :begins_a_win(move_count) =>
       "Neither leaving one switch alone nor throwing one more at the end would have helped, "
         + "but {doing(grid, [], blame.switch)} "
@@ -57,10 +60,16 @@ fn explain_break(grid: Grid, attempt: Attempt, safe_after: Size?, minutes: Size)
   "{what} {supposing} would have been safe after {remedy}."
 }
 
-fn explain_backfire(grid: Grid, attempt: Attempt, switch: Size, replay: Attempt) -> Text {
+fn explain_backfire(
+  grid: Grid,
+  attempt: Attempt,
+  switch: Size,
+  replay: Attempt,
+  notation: Notation,
+) -> Text {
   line = attempt.peak().busiest_line(grid)
-  "{grid.line_name(line)} would have been fine at {replay.peak().load(line)} MW, "
-    + "but {doing(grid, [], switch)} raised that to {attempt.peak().load(line)}. "
+  "{grid.line_name(line)} would have been fine at {replay.peak().load(line).text_in(notation)} MW, "
+    + "but {doing(grid, [], switch)} raised that to {attempt.peak().load(line).text_in(notation)}. "
     + "Just leaving {grid.line_name(switch)} alone wouldn't have saved the grid, though."
 }
 
@@ -70,6 +79,7 @@ fn explain_replay(
   switch: Size,
   replay: Attempt,
   minutes: Size,
+  notation: Notation,
 ) -> Text {
   name = grid.line_name(switch)
   is_closed = grid.closed_after(replay.moves)[switch]
@@ -107,9 +117,14 @@ fn explain_replay(
 
   load = attempt.peak().load(line)
   replayed_load = replay.peak().load(line)
-  comparison = if load == replayed_load { "just the same" } else { "instead of {load}" }
-  "{supposing}, the kettles would have put {replayed_load} MW on {grid.line_name(line)} "
-    + "{comparison}, against its limit of {grid.lines[line].limit}. {outcome}"
+  comparison = if load == replayed_load {
+    "just the same"
+  } else {
+    "instead of {load.text_in(notation)}"
+  }
+
+  "{supposing}, the kettles would have put {replayed_load.text_in(notation)} MW "
+    + "on {grid.line_name(line)} {comparison}, against its limit of {grid.lines[line].limit}. {outcome}"
 }
 
 // What throwing the switch does after these moves, as in "opening AB".

@@ -1,3 +1,4 @@
+import ./grid { Line }
 import ./grid_file
 import ./puzzle { puzzles }
 import ./samples { derby, triangle }
@@ -5,7 +6,7 @@ import ./samples { derby, triangle }
 test "tells each trip in turn, and who it leaves in the dark" {
   var grid = triangle()
   grid.lines[2].limit = 7
-  expect chain_of_failures(grid, Cascade(grid, [true, true, true], :surge)) == [
+  expect chain_of_failures(grid, Cascade(grid, [true, true, true], :surge), :fractions) == [
     "BC carries 7 1/2 MW, over its limit of 7, and trips.",
     "AB jumps from 32 1/2 to 40 MW, over its limit of 35, and trips.",
     "The lights go out in Bray.",
@@ -15,7 +16,7 @@ test "tells each trip in turn, and who it leaves in the dark" {
 test "a town goes dark only once, and can do so before anything trips" {
   var grid = triangle()
   grid.lines[1].limit = 9
-  expect chain_of_failures(grid, Cascade(grid, [false, true, false], :surge)) == [
+  expect chain_of_failures(grid, Cascade(grid, [false, true, false], :surge), :fractions) == [
     "The lights go out in Bray.",
     "AC carries 10 MW, over its limit of 9, and trips.",
     "The lights go out in Cole.",
@@ -26,7 +27,7 @@ test "lines that tie are each told, with the loads that they had together" {
   var grid = triangle()
   grid.lines[0].limit = 13
   grid.lines[2].limit = 3
-  expect chain_of_failures(grid, Cascade(grid, [true, true, true], :surge)) == [
+  expect chain_of_failures(grid, Cascade(grid, [true, true, true], :surge), :fractions) == [
     "AB carries 32 1/2 MW, over its limit of 13, and trips.",
     "BC carries 7 1/2 MW, over its limit of 3, and trips.",
     "The lights go out in Bray.",
@@ -36,7 +37,7 @@ test "lines that tie are each told, with the loads that they had together" {
 expect listed(["a", "b", "c"]) == "a, b and c"
 
 fn explained(moves: [Size], minutes: Size = 3) -> Text {
-  explanation(triangle(), Attempt(triangle(), moves), minutes)
+  explanation(triangle(), Attempt(triangle(), moves), minutes, :fractions)
 }
 
 test "explains a win by what would have happened without the switch" {
@@ -63,7 +64,7 @@ test "explains a switch that was thrown too soon" {
 
 test "explains how connecting a line overloaded one that was fine" {
   grid = puzzles[1].grid
-  expect explanation(grid, Attempt(grid, [5]), 2)
+  expect explanation(grid, Attempt(grid, [5]), 2, :fractions)
     == "The switch that mattered most was DE. "
       + "BE would have been fine at 50 MW, but closing DE raised that to 66 7/33. "
       + "Just leaving DE alone wouldn't have saved the grid, though."
@@ -73,14 +74,45 @@ test "a switch that would only have shrunk the blackout is explained by that" {
   grid = puzzles[4].grid
 
   // Throwing DF twice leaves the grid as it began, with too little time to win.
-  expect explanation(grid, Attempt(grid, [6, 6]), 4).contains(
+  expect explanation(grid, Attempt(grid, [6, 6]), 4, :fractions).contains(
     "Had you opened DE just before halftime, the towns would have lost 100 MW instead of 145, though"
   )
 }
 
 test "a win with a switch to spare admits that the grid would have held without it" {
   grid = grid_file.parse(derby + "station Deal at 3 1\nline BD resistance 1 limit 35 open").grid
-  expect explanation(grid, Attempt(grid, [2, 3]), 2)
+  expect explanation(grid, Attempt(grid, [2, 3]), 2, :fractions)
     == "The switch that mattered most was BD. Had you left BD open, the kettles would have put "
       + "30 MW on AB instead of 17 1/7, against its limit of 35. The grid would have held."
+}
+
+test "in decimals, an explanation's loads are rounded, and its limits and losses stay whole" {
+  expect explanation(triangle(), Attempt(triangle(), [2]), 3, :decimals)
+    .contains("put 40.0 MW on AB instead of 32.5, against its limit of 35. The surge")
+  expect explanation(puzzles[3].grid, Attempt(puzzles[3].grid, [2, 3]), 3, :decimals)
+    .contains("AD would have been fine at 22.5 MW, but opening BE raised that to 30.0. Just")
+  expect explanation(puzzles[5].grid, Attempt(puzzles[5].grid, [0]), 5, :decimals)
+    .contains("the towns would have lost 90 MW instead of 130, though")
+}
+
+test "loads that only round alike aren't called just the same" {
+  // A second line leaves AB a shade over its limit, and BC takes just enough off it.
+  var grid = triangle()
+  grid.lines[0].resistance = 100
+  grid.lines[2].resistance = 100_000
+  grid.lines.push(Line { from: 0, to: 1, resistance: 701, limit: 35 })
+  expect explanation(grid, Attempt(grid, []), 1, :decimals).ends_with(
+    "put 35.0 MW on AB instead of 35.0, against its limit of 35. The grid would have held."
+  )
+}
+
+test "a load jumps even if it rises by too little to show in decimals" {
+  var grid = triangle()
+  grid.lines[2].resistance = 1000
+  grid.lines.push(Line { from: 0, to: 2, resistance: 1, limit: 1 })
+  expect chain_of_failures(grid, Cascade(grid, [true, true, true, true], :surge), :decimals)[..2]
+    == [
+      "AC carries 5.0 MW, over its limit of 1, and trips.",
+      "AB jumps from 40.0 to 40.0 MW, over its limit of 35, and trips.",
+    ]
 }
