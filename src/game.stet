@@ -129,7 +129,7 @@ fn Game.load(edit self, file: Str) -> Text {
   contents = disk.read(file) catch problem { fail NotLoaded { reason: problem.reason } }
   puzzle = grid_file.parse(contents) catch mistake { fail NotLoaded { reason: "{mistake}" } }
   if find_flaw(puzzle.grid, puzzle.minutes) is some(flaw) {
-    fail NotLoaded { reason: flaw.reason(puzzle.grid) }
+    fail NotLoaded { reason: flaw.reason(puzzle.grid, @notation) }
   }
 
   index = @loaded.find_where(own => own.title == puzzle.title) else @loaded.size

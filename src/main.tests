@@ -159,6 +159,77 @@ test "a load that's refused says why on one line, and changes nothing" with scen
   })
 }
 
+test "a grid that starts over a limit is refused in decimals or fractions" with scenarios {
+  scenarios.run(main, autostart: false, () => {
+    write_file("over.grid", derby.replace("25 40", "50 60").replace("15 open", "5 closed"))
+    expect reply_to("decimals, load over.grid")
+      == "Can't load over.grid: AB starts at 37.5 MW, over its limit of 35."
+    expect reply_to("decimals, load over.grid, fractions, load over.grid")
+      == "Can't load over.grid: AB starts at 37 1/2 MW, over its limit of 35."
+  })
+}
+
+test "decimals last through a load, and don't change an export" with scenarios {
+  scenarios.run(main, autostart: false, () => {
+    write_file(
+      "small.grid",
+      """
+        title Five-a-Side
+        briefing Little loads, and a line with nothing to carry.
+        minutes 2
+        station Ash at 1 1
+        town Bray at 2 1 uses 1 12
+        junction Cole at 1 2
+        town Dale at 3 1 uses 1 1
+        junction Elm at 1 3
+        line AB resistance 1 limit 12 closed
+        line AC resistance 4 limit 9
+        line BC resistance 3 limit 9 open
+        line BD resistance 1 limit 5
+        line CE resistance 1 limit 5
+        """,
+    )
+    won = "decimals, load small.grid, BC, halftime"
+    expect reply_to(won).contains("""
+      Line  Joins      Switch  Resist.  Limit  MW before  At halftime
+      AB    Ash-Bray   closed        1     12    1.8       11.4
+      AC    Ash-Cole                 4      9    0.3        1.6
+      BC    Bray-Cole  closed        3      9    0.3        1.6
+      BD    Bray-Dale                1      5    1.0        1.0
+      CE    Cole-Elm                 1      5    0.0        0.0
+      """)
+
+    _ = run_command("", input: "{won}, export copy, fractions, export plain".replace(",", "\n"))
+    expect read_file("copy") == read_file("plain")
+    expect reply_to("decimals, load copy") == reply_to("decimals, load small.grid")
+  })
+}
+
+test "a load that rounds down to its limit is still over it" with scenarios {
+  scenarios.run(main, autostart: false, () => {
+    // At halftime, AB carries 38 1/21 MW.
+    close_call = """
+      title Close Call
+      briefing AB is only just over its limit.
+      minutes 1
+      station Ash at 1 1
+      town Bray at 2 1 uses 20 47
+      junction Cole at 1 2
+      line AB resistance 4 limit 38 closed
+      line AC resistance 9 limit 47
+      line BC resistance 8 limit 47
+      """
+    write_file("late", close_call)
+    write_file("early", close_call.replace("20 47", "47 47"))
+    expect reply_to("decimals, load late").contains("38   16.2    38.0 !\n")
+    expect reply_to("decimals, load late, hint") == "You're 1 switch from a win. Try: open AB"
+    expect reply_to("decimals, load late, go")
+      .contains("The grid fails.\n- AB carries 38.0 MW, over its limit of 38, and trips.\n")
+    expect reply_to("decimals, load early")
+      == "Can't load early: AB starts at 38.0 MW, over its limit of 38."
+  })
+}
+
 test "a missing file or a folder can't be read" with scenarios {
   scenarios.run(main, autostart: false, () => {
     name = each("missing.grid", ".")

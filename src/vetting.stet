@@ -1,7 +1,7 @@
 // Decides whether a well-formed grid is fit to play.
 import ./attempt { flows_after, is_safe_after }
 import ./flows { is_over_limit }
-import ./fraction { Fraction }
+import ./fraction { Fraction, Notation }
 import ./grid { Grid }
 import ./search { shortest_finish }
 
@@ -57,11 +57,12 @@ fn flaw_at_start(grid: Grid) -> Flaw {
   panic("an unsafe grid has a dark town or an overloaded line")
 }
 
-pub fn Flaw.reason(self, grid: Grid) -> Text {
+pub fn Flaw.reason(self, grid: Grid, notation: Notation) -> Text {
   match self {
     :starts_dark(town) => "{town} starts out dark."
     :starts_overloaded(line, load) =>
-      "{grid.line_name(line)} starts at {load} MW, over its limit of {grid.lines[line].limit}."
+      "{grid.line_name(line)} starts at {load.text_in(notation)} MW, "
+        + "over its limit of {grid.lines[line].limit}."
     :needs_no_change => "it needs no change."
     :cannot_be_won => "it can't be won."
     :needs_minutes(count) => "it needs {count} minutes."

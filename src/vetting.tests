@@ -5,7 +5,7 @@ import ./samples { derby, random_puzzle }
 
 fn verdict(file: Str) -> Text {
   puzzle = grid_file.parse(file)
-  find_flaw(puzzle.grid, puzzle.minutes)?.reason(puzzle.grid) else "fit"
+  find_flaw(puzzle.grid, puzzle.minutes)?.reason(puzzle.grid, :fractions) else "fit"
 }
 
 test "the eight grids are fit to play" {
@@ -50,7 +50,8 @@ test "a grid can't be won if no safe moves lead to a setting that holds" {
 }
 
 test "a grid with too little time is told the fewest minutes that would do" {
-  expect find_flaw(puzzles[6].grid, each(1..=3))?.reason(puzzles[6].grid) == "it needs 4 minutes."
+  expect find_flaw(puzzles[6].grid, each(1..=3))?.reason(puzzles[6].grid, :fractions)
+    == "it needs 4 minutes."
   expect find_flaw(puzzles[6].grid, 4) is none
 }
 
