@@ -181,6 +181,29 @@ fn explained(number: GridNumber, commands: Str) -> Text {
   paragraphs[paragraphs.size - 2].replace("\n", " ")
 }
 
+test "a round that's over is told again in the notation that's chosen" {
+  expect play(8, "halftime, decimals").contains("""
+    The grid fails.
+    - DE carries 57.7 MW, over its limit of 40, and trips.
+    - IJ carries 65.0 MW, over its limit of 50, and trips.
+    - The lights go out in Jarrow.
+    """)
+  expect play(5, "decimals, BE").contains("- DE carries 17.6 MW, over")
+  expect play(5, "decimals, BE, fractions").contains("- DE carries 17 451/732 MW, over")
+  expect play(6, "decimals, AB, halftime").contains("""
+    - BF carries 19.0 MW, over its limit of 15, and trips.
+    - AE jumps from 32.8 to 43.1 MW, over its limit of 30, and trips.
+    - EF jumps from 3.1 to 40.0 MW, over its limit of 15, and trips.
+    """)
+  expect play(1, "decimals, close BC, halftime").ends_with("""
+    The switch that mattered most was BC. Had you left BC open, the kettles would
+    have put 40.0 MW on AB instead of 32.5, against its limit of 35. The surge
+    would have tripped AB and blacked out Bray.
+
+    Solved! Type next for another grid.
+    """)
+}
+
 test "a line that would have tripped later in the chain isn't called fine" {
   expect play(3, "halftime")
     .contains("BC jumps from 26 1/4 to 45 MW, over its limit of 35, and trips.")
@@ -302,6 +325,45 @@ test "whatever the player has done, following the hints wins" (
   }
 
   expect game.round.ending == :won and game.solved.has(number)
+}
+
+type Action =
+  | throw_switch(pick: u8)
+  | halftime
+  | undo
+  | hint
+  | restart
+  | next
+  | decimals
+  | fractions
+
+test "choosing decimals at any point changes no move, ending or hint, and can be taken back" (
+  number: GridNumber,
+  actions: [Action; 16],
+) {
+  set_time_limit(120s)
+  var game = Game(number), plain = Game(number)
+  for action in actions {
+    switches = game.round.grid.switches()
+    typed: Text = match action {
+      :throw_switch(pick) => game.round.grid.line_name(switches[Int(pick) % switches.size])
+      :halftime => "halftime"
+      :undo => "undo"
+      :hint => "hint"
+      :restart => "restart"
+      :next => "next"
+      :decimals => "decimals"
+      :fractions => "fractions"
+    }
+
+    reply = game.respond(typed)
+    if action is not (:decimals | :fractions) {
+      plain_reply = plain.respond(typed)
+      if action == :hint or game.notation == :fractions { expect reply == plain_reply }
+    }
+
+    expect Game { ..game, notation: :fractions } == plain
+  }
 }
 
 fn number_in(text: Str) -> Int { text.to_int() else panic("a hint's count isn't a number") }

@@ -345,6 +345,13 @@ test "a grid with every square taken and ten switches plays with exact loads" wi
         line JA resistance 9 limit 179
         """,
     )
+    expect reply_to("load big.grid, decimals, JS, GF, WY, HI").contains("""
+      GS    Goole-Stirling     closed        9    187   89.9      147.1
+      HY    Hexham-York        closed        6    579  286.4      477.9
+      JS    Jedburgh-Stirling  open          7     82    -          -
+      OA    Oban-Ayr           closed        4     32    2.3        7.7
+      """)
+
     played =
       run_command("", input: "load big.grid\nhint\nhalftime\nundo\nJS\nGF\nWY\nHI\nhalftime\n")
     expect played.stdout.contains("You're 4 switches from a win. Try: open JS")

@@ -45,6 +45,7 @@ line KL resistance 7 limit 616
 END
 expect_reply 'load hard,hint' "You're 10 switches from a win."
 expect_reply 'load hard,go' 'You called halftime too soon.'
+expect_reply 'load hard,go,decimals' 'Loads are now shown as decimals.'
 wasted='load hard,AB,AB,AB,AB,AB,AB,AB,AB,AB,AB'
 expect_reply "$wasted,AB,BC,BF,CD,CG,DH,EF,FG,FJ,GH,hint" 'The grid is ready.'
 expect_reply "$wasted,AB,BC,BF,CD,CG,DH,EF,FG,FJ,GH,go" 'The grid holds.'
