@@ -28,6 +28,8 @@ pub type Game {
 pub type Reply = say(Text) | quit
 
 pub fn Game.new(number: GridNumber) -> Game {
+  claim result.notation == :fractions
+
   Game { number, round: new_round(puzzles[number - 1]) }
 }
 
@@ -44,6 +46,13 @@ pub fn Game.welcome(self) -> Text { "KETTLES AT HALFTIME\n\n{instructions()}\n\n
 fn instructions() -> Text { "{command.help}\n\n{diagram.legend}" }
 
 pub fn Game.respond(edit self, typed: Str) -> Reply {
+  // Choosing a notation changes nothing else, and nothing else changes the notation.
+  claim if command.parse(typed) is some(:show_as(chosen)) {
+    identical(self, Game { ..old self, notation: chosen })
+  } else {
+    @notation == old @notation
+  }
+
   parsed = command.parse(typed) else return :say("That isn't a command. Type help for the list.")
   text = match parsed {
     :switch(verb, name) => @throw_switch(verb, name)
