@@ -14,6 +14,14 @@ Type a command on each line: `open AB`, `close BC`, `halftime`, `undo`, `hint`, 
 
     printf 'close BC\nhalftime\n' | tmp/main
 
+## Decimals or fractions
+Loads begin as exact fractions, such as `12 3/7`. `decimals` shows them to the nearest tenth, such
+as `12.4`, with a half going up, and `fractions` changes back. Both are free, work at any time, and
+last until you change your mind or quit.
+
+The game still works with exact loads. So a line that shows `38.0` can be over a limit of 38, and
+then it's marked with `!` and can trip. `fractions` shows by how much it's over.
+
 ## Grids of your own
 `load FILE` plays a grid from a file. `export FILE` writes the current grid, as it starts, to a new
 file that you can change or share. FILE is the rest of what you type, so it may have spaces.
@@ -109,6 +117,13 @@ line limits.
   with the same title.
 - All that the program does to files is read them, and save new ones by a call that never overwrites.
 
+**Decimals** (src/fraction.stet, src/game.stet)
+- Rounding a load gives the nearest tenth, and a half goes up. That each load is printed that way is
+  only tested.
+- The game begins with fractions. `decimals` and `fractions` set your choice and change nothing
+  else, and no other command changes it. Recognizing those two words is only tested, and so is that
+  your choice has no effect on later moves, hints or the switch that mattered most.
+
 ## What's checked at run time
 The program stops, and gives no wrong answer, if a number overflows or the solver meets an equation
 that doesn't determine its unknown. It stops too if it needs a win for a hint or an explanation, and
@@ -134,6 +149,11 @@ explanations. The same checks run on generated grids with up to four switches an
   and count. A remedy is the first that leaves time to win, or else the first that's safe.
 - From every position, the hints win in as many steps as they say. The search agrees with trying
   every plan on small grids.
+- The tables, chains of failures and explanations above are read back in both decimals and
+  fractions. Tables and chains agree with long division, and an explanation names the same switch
+  and supposes the same plan either way.
+- Random games that change between the two have the same moves, endings and hints as games that
+  never do, and the same replies whenever they're back in fractions (src/game.tests).
 - A file's rules, and the row that's blamed for a mistake, by examples. Each of the eight grids, and
   generated ones, is read back from its export just as it was (src/grid_file.tests).
 - On 600 generated grids, whether one is fit, can't be won or needs more minutes agrees with trying
