@@ -57,7 +57,13 @@ numbered from 9, until you quit. Loading the title of one of yours again replace
 
 ## What's proved
 These hold for any grid, whenever the calculation finishes. They stop at the numbers and verdicts
-that the game works out. Passing your commands on, and printing the answers, are only tested.
+that the game works out. They rely on three jobs that are only tested:
+- Reading your commands and grid files, and passing them on.
+- Turning the answers into the words, numbers and maps that you see.
+- Finding a win whenever there is one, and finding the shortest. Hints, explanations and `load` all
+  use this *search*. It's proved that what it finds does win.
+
+Below, *safe* means that every town is supplied within line limits, and a *plan* is a list of moves.
 
 **Flows** (src/flows.stet, src/fraction.stet, and the exact solver in src/equations.stet)
 - What enters a town or a junction is exactly what leaves it or is used there.
@@ -65,19 +71,18 @@ that the game works out. Passing your commands on, and printing the answers, are
 - A line's load is exact, and its percentage is its share of its limit, rounded up.
 
 **Chains of failures** (src/cascade.stet)
-- A chain begins with the switches that it's given. At each step, that period's power divides among
-  the lines that are still closed.
+- A chain begins with the switches as they were left. At each step, power divides again among the
+  lines that are still closed.
 - The lines that trip are exactly those that are furthest over their limits, in proportion. A chain
   opens just the lines that it reports.
 - A chain can't go on forever, and no line is over its limit when it ends. The megawatts lost are
   what the dark towns wanted.
 
-**Winning and losing** (src/attempt.stet). Here *safe* means that every town is supplied within
-line limits.
+**Winning and losing** (src/attempt.stet)
 - A plan wins exactly when the grid is safe after each switch and during the surge. It's lost before
   halftime exactly when a switch leaves the grid unsafe, and then it stops at the first that does.
-- Its chain of failures is the one that its own moves set off, in the period when it ended. A win
-  has no trip and no blackout, and a loss always has one.
+- Its chain of failures is the one that its own moves set off, with the kettles on unless it was
+  lost before halftime. A win has no trip and no blackout, and a loss has at least one of the two.
 
 **Rounds** (src/round.stet, src/grid.stet)
 - A move is accepted exactly when the round is in play, the line has a switch and a minute is left.
@@ -89,40 +94,40 @@ line limits.
 - A refusal changes nothing, and a round's ending is always the verdict on its moves.
 
 **Hints** (src/search.stet)
-- The route behind a hint wins, fits in the time, and adds moves only on lines that have a switch.
-  That a route is found, and is the best one, is only tested.
+- The plan behind a hint wins, fits in the time, and adds moves only on lines that have a switch.
 
-**Explanations** (src/blame.stet)
+**Explanations** (src/blame.stet). A *replay* is your round played again with one switch treated
+differently. That it keeps your other moves in order, and which replay is chosen, are only tested.
 - When a switch is blamed for a line that would have been fine, it's one that you threw, and the
   replay that leaves it alone gets as far as the surge, and loses there. In that replay the line is
   closed, is within its limit as the kettles go on, and never trips.
 - Any other replay either leaves the blamed switch alone, or throws it once more at the end.
-- If you called halftime "too soon", that many more moves win in time, beginning with that switch.
+- If you're told that you called halftime "too soon", there was still time to win in the number of
+  moves that you're told, beginning with the switch that's named.
 - If you lose in the surge, and the search finds a win in the minutes left, then either you're told
   that it was too soon, or you're shown a replay that wins in time.
 - A failure before halftime is blamed on the last move. If that "would have been safe after" another
   switch, the grid is safe after each of the two. That the game says when there was no time for both
   is only tested.
-- If the search finds a win in time after any remedy, it finds one after the remedy that's offered.
-  That the search never misses a win, here or after a whistle, is only tested.
+- That other switch is a *remedy*. If the search finds a win in time after any remedy, it finds one
+  after the remedy that's offered.
 - The line that's blamed, or offered as a remedy, is one that you threw or one that has a switch.
 
 **Loading and exporting** (src/vetting.stet, src/game.stet, src/main.stet)
-- A grid is judged fit exactly when it starts safe, is unsafe in the surge if it's left alone, and
-  the search finds a win that fits in its minutes. Only fit grids are loaded. That the search never
-  misses a win or a shorter one, and so never refuses a good grid, is only tested.
+- A grid is judged fit to play exactly when it starts safe, is unsafe in the surge if it's left
+  alone, and the search finds a win within its minutes. Only fit grids are loaded. That every fit
+  grid does load is only tested.
 - A town that "starts out dark", or a line that starts over its limit, is the first that does. A
   grid "needs no change" exactly when it's safe both now and in the surge.
-- A load that's refused changes nothing. One that succeeds replaces none of your grids, except one
+- A `load` that's refused changes nothing. One that succeeds replaces none of your grids, except one
   with the same title.
 - All that the program does to files is read them, and save new ones by a call that never overwrites.
 
 **Decimals** (src/fraction.stet, src/game.stet)
-- Rounding a load gives the nearest tenth, and a half goes up. That each load is printed that way is
-  only tested.
+- Rounding a line's load gives the nearest tenth, and a half goes up.
 - The game begins with fractions. `decimals` and `fractions` set your choice and change nothing
-  else, and no other command changes it. Recognizing those two words is only tested, and so is that
-  your choice has no effect on later moves, hints or the switch that mattered most.
+  else, and no other command changes it. That your choice has no effect on later moves, hints or the
+  switch that mattered most is only tested.
 
 ## What's checked at run time
 The program stops, and gives no wrong answer, if a number overflows or the solver meets an equation
