@@ -38,3 +38,49 @@ for a mistake. Should the sentence say "just over"?
 Load this, and type `decimals` and `halftime`. The game says "AB carries 25.0 MW, over its limit of
 25, and trips." The exact load is 25 1/23. With `uses 32 32`, the grid is refused because "AB starts
 at 25.0 MW, over its limit of 25."
+
+## 2027-01-08, second review, at 98187a8
+No bug was found. This review looked where the first one didn't.
+
+### What was tried, on the built program
+- **The row that's blamed.** 40,000 shuffled files, half with mistakes: rows dropped, doubled or
+  misspelled, crossing lines, and places in a line's way. A separate reader agreed on which files
+  are well formed, and on the row to blame.
+- **Maps** of the 1,944 of those that loaded, with 4,203 bent lines, gaps, eight-letter names and any
+  initials. Every line ran where the rules say, with its name, and no map was over 79 columns.
+- **Long sittings.** 150, with 155,000 commands in all, that mixed loading, replacing, winning and
+  refusals. Headings, `next`, `grids` and "Full time!" agreed with a model, even for titles that
+  match a built-in grid's or differ only in case. One sitting loaded 2,000 grids in under 2 s.
+- **Slow replies.** 605 full maps with ten switches and 20 minutes, including 845 failed moves that
+  had a remedy. The slowest of 95,000 replies took 0.15 s.
+- **Files** that were spoiled or deleted in mid-round, an export cut short by a size limit (refused,
+  and no part was left), and 1,000 loads and exports with only 20 file handles. Paths with a final
+  slash, a NUL, a loop of links, or `..` after a link.
+- **A real terminal,** with an arrow key and Ctrl-D, and odd command-line arguments.
+
+### For the owner to decide
+Both follow NOTES.md, but could mislead a player.
+
+**1. A switch that saves a line may be said not to help.** Replays are ranked by their ending, the
+megawatts lost and the peak strain, and not by how many lines trip.
+
+    title Twins
+    briefing Two thin lines.
+    minutes 2
+    station Ash at 2 1
+    town Bray at 1 1 uses 10 30
+    town Cole at 3 1 uses 10 30
+    station Deal at 2 2
+    line AB resistance 1 limit 10 closed
+    line AC resistance 1 limit 10 closed
+    line DB resistance 1 limit 40
+    line DC resistance 1 limit 40
+
+Load this, and type `open AB`, `close AB` and `halftime`. AB and AC trip, and the game says "Neither
+leaving one switch alone nor throwing one more at the end would have helped, but opening AB begins a
+win in 2 moves from the start." Yet with AB open, only AC trips. Should fewer trips count as help?
+
+**2. A byte-order mark stops a good file from loading.** Some Windows editors add one. With one in
+front of grid 1's export, the reply is "row 1: use only printable ASCII, with no accents or hidden
+characters." The player can't see it in their editor. Should it be ignored, as Windows line endings
+are?
