@@ -250,6 +250,15 @@ test "when no replay helps, the explanation says which changes were tried" {
       + "more at the end would have helped, but closing EF begins a win in 2 moves from the start."
 }
 
+test "a change that would have spared a line is only said not to have saved the grid" {
+  expect play(8, "close CG, close GJ, halftime").contains("\n- CG carries 16 2/3 MW")
+  expect not play(8, "close GJ, halftime").contains("\n- CG")
+  expect explained(8, "close CG, close GJ, halftime")
+    == "The switch that mattered most was GJ. Neither leaving one switch alone nor throwing one "
+      + "more at the end would have saved the grid, but closing GJ begins a win in 6 moves from "
+      + "the start."
+}
+
 test "an early whistle is explained by the move that a hint would have given" {
   expect play(8, "close GJ, close FJ, halftime, undo, hint")
     == "You're 4 switches from a win. Try: open FG"

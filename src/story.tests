@@ -86,6 +86,29 @@ test "a win with a switch to spare admits that the grid would have held without 
       + "30 MW on AB instead of 17 1/7, against its limit of 35. The grid would have held."
 }
 
+test "sparing one of two lines that tie is only said not to have saved the grid" {
+  grid = grid_file.parse("""
+    title Twins
+    briefing Two thin lines.
+    minutes 2
+    station Ash at 2 1
+    town Bray at 1 1 uses 10 30
+    town Cole at 3 1 uses 10 30
+    station Deal at 2 2
+    line AB resistance 1 limit 10 closed
+    line AC resistance 1 limit 10 closed
+    line DB resistance 1 limit 40
+    line DC resistance 1 limit 40
+    """).grid
+  expect explanation(grid, Attempt(grid, [0, 0]), 2, :fractions)
+    == "The switch that mattered most was AB. Neither leaving one switch alone nor throwing one "
+      + "more at the end would have saved the grid, but opening AB begins a win in 2 moves from "
+      + "the start."
+  expect explanation(grid, Attempt(grid, [0, 1]), 2, :fractions).ends_with(
+    "15 MW on AB instead of 0, against its limit of 10. The surge would have tripped AB."
+  )
+}
+
 test "in decimals, an explanation's loads are rounded, and its limits and losses stay whole" {
   expect explanation(triangle(), Attempt(triangle(), [2]), 3, :decimals)
     .contains("put 40.0 MW on AB instead of 32.5, against its limit of 35. The surge")
