@@ -67,6 +67,14 @@ pub fn Blame.new(grid: Grid, attempt: Attempt, minutes: Size) -> Blame {
       and rest.size == move_count
   }
 
+  // The player is sent back to the start only if no replay of either kind would have won.
+  claim if result.reason is :begins_a_win(_) {
+    every switch in grid.switches() {
+      Attempt(grid, leaving_alone(attempt.moves, switch)).ending != :won
+        and Attempt(grid, attempt.moves + [switch]).ending != :won
+    }
+  }
+
   // A failure before halftime is put down to the last move, and any remedy is safe at both steps.
   claim (result.reason is :broke_the_grid(_)) == (attempt.ending == :failed_at_switch)
   claim if result.reason is :broke_the_grid(_) { attempt.moves.last() == result.switch }
@@ -132,8 +140,22 @@ fn most_needed(grid: Grid, attempt: Attempt) -> Blame {
 
 // The switch whose replay ends best, if that's better than what happened.
 fn most_missed(grid: Grid, attempt: Attempt) -> Blame? {
+  claim if result is none and attempt.ending != :won {
+    every other in grid.switches() {
+      Attempt(grid, leaving_alone(attempt.moves, other)).ending != :won
+        and Attempt(grid, attempt.moves + [other]).ending != :won
+    }
+  }
+
   var switch: Size? = none, best = attempt
-  for other in grid.switches() {
+  for at, other in grid.switches() {
+    invariant if switch is none and attempt.ending != :won {
+      best.ending == attempt.ending and every tried in grid.switches()[..at] {
+        Attempt(grid, leaving_alone(attempt.moves, tried)).ending != :won
+          and Attempt(grid, attempt.moves + [tried]).ending != :won
+      }
+    }
+
     for plan in [leaving_alone(attempt.moves, other), (copy attempt.moves) + [other]] {
       replayed = Attempt(grid, plan)
       if is_worse(grid, best, replayed) {
@@ -199,6 +221,8 @@ fn leaving_alone(moves: [Size], switch: Size) -> List<Size> {
 
 // Compares how they ended, then how much demand went dark, and then the highest strain on a line.
 fn is_worse(grid: Grid, first: Attempt, second: Attempt) -> Bool {
+  claim if first.ending != :won and second.ending == :won { result }
+
   first_harm = (Int(first.ending), first.cascade.shortfall(grid))
   second_harm = (Int(second.ending), second.cascade.shortfall(grid))
   if first_harm != second_harm { return first_harm > second_harm }

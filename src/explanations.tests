@@ -26,6 +26,23 @@ fn play_without(grid: Grid, moves: [Size], switch: Size) -> Attempt {
   Attempt(grid, moves.filter(move => move != switch))
 }
 
+// Each way to leave one switch alone, or to throw one more at the end.
+fn replays_of(grid: Grid, played: Attempt) -> List<Attempt> {
+  grid.switches().map(switch => play_without(grid, played.moves, switch))
+    + grid.switches().map(switch => Attempt(grid, (copy played.moves) + [switch]))
+}
+
+// Whether the replay did this, as a player would judge it, whatever the game's ranking says.
+fn would_have(deed: Str, replay: Attempt, played: Attempt) -> Bool {
+  match deed {
+    "saved the grid" => replay.ending == :won
+    "helped" => replay.ending != :failed_at_switch and trip_count(replay) < trip_count(played)
+    else => panic("this test can't play out a denial that's worded like that")
+  }
+}
+
+fn trip_count(played: Attempt) -> Int { played.cascade.trips.sum(trip => trip.lines.size) }
+
 // Plays on to a win, which has to take just `count` more moves, beginning with this action.
 fn play_to_win(grid: Grid, moves: [Size], action: Str, count: Str) -> List<Size> {
   move_count = moves.size + (count.to_int() else panic("a win's length isn't a number"))
@@ -87,7 +104,7 @@ fn expect_true_reason(grid: Grid, played: Attempt, told: Str, notation: Notation
     + "Just leaving _ alone wouldn't have saved the grid, though."
   too_soon = "You called halftime too soon. You were _ _ from a win, beginning with _."
   no_help = "Neither leaving one switch alone nor throwing one more at the end "
-    + "would have helped, but _ begins a win in _ _ from the start."
+    + "would have _, but _ begins a win in _ _ from the start."
   if blanks(told, backfire) is some([name, replayed_load, action, load, switch]) {
     line = line_named(grid, name)
     replay = play_without(grid, moves, line_named(grid, switch))
@@ -129,10 +146,10 @@ fn expect_true_reason(grid: Grid, played: Attempt, told: Str, notation: Notation
   } else if blanks(told, too_soon) is some([count, _, action]) {
     expect played.ending == :failed_in_surge
     play_to_win(grid, moves, action, count)
-  } else if blanks(told, no_help) is some([action, count, _]) {
-    for switch in grid.switches() {
-      expect not is_better(grid, play_without(grid, played.moves, switch), played)
-      expect not is_better(grid, Attempt(grid, (copy played.moves) + [switch]), played)
+  } else if blanks(told, no_help) is some([denied, action, count, _]) {
+    for replay in replays_of(grid, played) {
+      expect not would_have(denied, replay, played)
+      expect not is_better(grid, replay, played)
     }
 
     play_to_win(grid, moves, action, count)
@@ -230,8 +247,7 @@ fn expect_right_blame_for_surge(
   edit known: KnownWins,
 ) {
   grid = puzzle.grid
-  replays = grid.switches().map(switch => play_without(grid, played.moves, switch))
-    + grid.switches().map(switch => Attempt(grid, (copy played.moves) + [switch]))
+  replays = replays_of(grid, played)
   could_win = replays.any(replay => replay.ending == :won)
   if not could_win and moves_to_win(puzzle, played.moves, edit known) is some(move_count) {
     hinted = find_route(grid, played.moves, puzzle.minutes) else panic("a win has no route")
