@@ -27,6 +27,8 @@
     anything, and leaves the round alone.
 13. The game works with exact loads. My choice of decimals or fractions never changes a win, a trip,
     a hint or the switch that mattered most.
+14. If I'm told that neither leaving one switch alone nor throwing one more at the end would have
+    saved the grid, none of those changes would have.
 
 ## Other rules
 - Stations have no limits. All push equally hard, and resistance decides how much each one supplies.
@@ -43,8 +45,10 @@
   - After a failure in the surge, it's the first of these that exists: a switch whose replay wins;
     the move that `hint` would have given before the whistle, if there was still time to win; the
     player's latest switch without which the first line to trip would have been fine; the switch
-    whose replay helps most; the first switch of a shortest win "from the start", in those words.
+    whose replay ranks highest, if that's above what happened; the first switch of a shortest win
+    "from the start", in those words.
   - Replays are ranked by how they end, then by the megawatts that go dark, then by peak strain.
+    How many lines trip doesn't count, so the game never says that no replay would have helped.
 - A win with switches to spare still names one that "mattered most", and says that the grid would
   have held without it.
 - A line that's over its limit, and only saved by another's trip, isn't "fine". It must be within

@@ -106,6 +106,8 @@ differently. That it keeps your other moves in order, and which replay is chosen
   moves that you're told, beginning with the switch that's named.
 - If you lose in the surge, and the search finds a win in the minutes left, then either you're told
   that it was too soon, or you're shown a replay that wins in time.
+- If you're told that neither leaving one switch alone nor throwing one more at the end "would have
+  saved the grid", no replay of either kind wins, for any switch.
 - A failure before halftime is blamed on the last move. If that "would have been safe after" another
   switch, the grid is safe after each of the two. That the game says when there was no time for both
   is only tested.

@@ -240,14 +240,16 @@ test "a line that would have been overloaded isn't called fine, even if another 
   expect explained(5, "open DE, halftime").starts_with("The switch that mattered most was BE. Had")
 }
 
-test "when no replay helps, the explanation says which changes were tried" {
+test "when no replay ranks higher, the explanation says which changes were tried" {
   expect play(7, "close BE, close AD, open DG, open BE, halftime").contains("The grid holds.")
   expect explained(7, "close BE, close AD, open DG, close FH, halftime")
     == "The switch that mattered most was BE. Neither leaving one switch alone nor throwing one "
-      + "more at the end would have helped, but closing BE begins a win in 4 moves from the start."
+      + "more at the end would have saved the grid, but closing BE begins a win in 4 moves from "
+      + "the start."
   expect explained(4, "open BC, halftime")
     == "The switch that mattered most was EF. Neither leaving one switch alone nor throwing one "
-      + "more at the end would have helped, but closing EF begins a win in 2 moves from the start."
+      + "more at the end would have saved the grid, but closing EF begins a win in 2 moves from "
+      + "the start."
 }
 
 test "a change that would have spared a line is only said not to have saved the grid" {

@@ -44,8 +44,8 @@ pub fn explanation(grid: Grid, attempt: Attempt, minutes: Size, notation: Notati
         + "beginning with {doing(grid, attempt.moves, blame.switch)}."
     :backfired(replay) => explain_backfire(grid, attempt, blame.switch, replay, notation)
     :begins_a_win(move_count) =>
-      "Neither leaving one switch alone nor throwing one more at the end would have helped, "
-        + "but {doing(grid, [], blame.switch)} "
+      "Neither leaving one switch alone nor throwing one more at the end "
+        + "would have saved the grid, but {doing(grid, [], blame.switch)} "
         + "begins a win in {move_count.with_noun("move", "moves")} from the start."
   }
 
