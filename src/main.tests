@@ -205,7 +205,7 @@ test "decimals last through a load, and don't change an export" with scenarios {
   })
 }
 
-test "a load that rounds down to its limit is still over it" with scenarios {
+test "a load whose nearest tenth is its limit is still over it" with scenarios {
   scenarios.run(main, autostart: false, () => {
     // At halftime, AB carries 38 1/21 MW.
     close_call = """
@@ -221,12 +221,164 @@ test "a load that rounds down to its limit is still over it" with scenarios {
       """
     write_file("late", close_call)
     write_file("early", close_call.replace("20 47", "47 47"))
-    expect reply_to("decimals, load late").contains("38   16.2    38.0 !\n")
+    expect reply_to("decimals, load late").contains("38   16.2    38.05 !\n")
     expect reply_to("decimals, load late, hint") == "You're 1 switch from a win. Try: open AB"
     expect reply_to("decimals, load late, go")
-      .contains("The grid fails.\n- AB carries 38.0 MW, over its limit of 38, and trips.\n")
+      .contains("The grid fails.\n- AB carries 38.05 MW, over its limit of 38, and trips.\n")
     expect reply_to("decimals, load early")
-      == "Can't load early: AB starts at 38.0 MW, over its limit of 38."
+      == "Can't load early: AB starts at 38.05 MW, over its limit of 38."
+  })
+}
+
+test "a load gets more places if it's just over its limit, but not at or under it" with scenarios {
+  scenarios.run(main, autostart: false, () => {
+    near = """
+      title Near Miss
+      briefing AB is a shade over its limit at halftime.
+      minutes 2
+      station Ash at 1 1
+      town Bray at 2 1 uses 20 32
+      junction Cole at 1 2
+      station Deal at 3 1
+      line AB resistance 5 limit 25
+      line AC resistance 9 limit 30
+      line CB resistance 9 limit 30
+      line BD resistance 9 limit 30 open
+      """
+    write_file("near.grid", near)
+    write_file("over.grid", near.replace("20 32", "32 40"))
+    write_file("under.grid", near.replace("20 32", "14 15").replace("limit 25", "limit 11"))
+    write_file("level.grid", near.replace("20 32", "23 32").replace("limit 25", "limit 18"))
+    expect reply_to("decimals, load near.grid").contains("25   15.7    25.04 !\n")
+    lost = reply_to("decimals, load near.grid, halftime")
+    expect lost.contains("""
+      AB    Ash-Bray                 5     25   15.7       25.04 !
+      AC    Ash-Cole                 9     30    4.3        7.0
+      CB    Cole-Bray                9     30    4.3        7.0
+      BD    Bray-Deal  open          9     30    -          -
+
+      The grid fails.
+      - AB carries 25.04 MW, over its limit of 25, and trips.
+      - AC jumps from 7.0 to 32.0 MW, over its limit of 30, and trips.
+      """)
+    expect lost.contains("put 17.45 MW on AB instead of 25.04, against its limit\nof 25.")
+    expect reply_to("decimals, load near.grid, halftime, fractions")
+      .contains("put 17 5/11 MW on AB instead of 25 1/23, against")
+    expect reply_to("decimals, load over.grid")
+      == "Can't load over.grid: AB starts at 25.04 MW, over its limit of 25."
+    expect reply_to("decimals, load under.grid").contains("11   11.0    11.7 !\n")
+    expect reply_to("decimals, load level.grid").contains("18   18.0    25.0 !\n")
+  })
+}
+
+test "a load that's a hair over its limit gets as many places as it takes" with scenarios {
+  scenarios.run(main, autostart: false, () => {
+    write_file(
+      "hair.grid",
+      """
+        title A Hair Over
+        briefing AB is over its limit by very little.
+        minutes 4
+        town Bideford at 4 3 uses 1 1
+        junction Goole at 4 1
+        station Wick at 4 2
+        town Ayr at 2 3 uses 1 1
+        town Jedburgh at 2 2 uses 14 19
+        line JW resistance 1 limit 18 closed
+        line WG resistance 7 limit 2 closed
+        line BW resistance 6 limit 2
+        line AB resistance 5 limit 1 closed
+        line JA resistance 9 limit 1 closed
+        line GJ resistance 2 limit 2 closed
+        """,
+    )
+    expect reply_to("decimals, load hair.grid").contains("""
+      BW    Bideford-Wick                 6      2    1.8     2.005 !
+      AB    Ayr-Bideford    closed        5      1    0.8     1.005 !
+      """)
+    expect reply_to("decimals, load hair.grid, open JA, halftime")
+      .contains("put 1.005 MW on AB instead of 1.000, against its limit of 1.")
+  })
+}
+
+test "a load that's put on a line instead of another never looks the same" with scenarios {
+  scenarios.run(main, autostart: false, () => {
+    write_file(
+      "alike.grid",
+      """
+        title Alike
+        briefing TC makes very little difference to HK.
+        minutes 1
+        station Hexham at 2 3
+        town Kelso at 4 3 uses 4 6
+        town Truro at 1 3 uses 3 3
+        town Cole at 2 2 uses 7 8
+        line KC resistance 3 limit 3 closed
+        line HK resistance 2 limit 7 closed
+        line TH resistance 9 limit 3 closed
+        line TC resistance 2 limit 1 open
+        line HC resistance 5 limit 8 closed
+        """,
+    )
+    expect reply_to("decimals, load alike.grid, close TC, halftime")
+      .contains("put 8.80 MW on HK instead of 8.84, against its limit of 7.")
+  })
+}
+
+test "a load that jumps never looks the same as before" with scenarios {
+  scenarios.run(main, autostart: false, () => {
+    write_file(
+      "jump.grid",
+      """
+        title Small Jump
+        briefing OH rises by very little when another line trips.
+        minutes 2
+        town Goole at 3 2 uses 4 4
+        station York at 4 1
+        town Bideford at 4 2 uses 2 3
+        town Hexham at 2 3 uses 2 3
+        station Oban at 4 3
+        line YG resistance 2 limit 7 closed
+        line OH resistance 5 limit 2 closed
+        line OB resistance 6 limit 1 closed
+        line BY resistance 3 limit 4 closed
+        line BG resistance 9 limit 1 closed
+        line GH resistance 1 limit 3 closed
+        """,
+    )
+    expect reply_to("decimals, load jump.grid, halftime")
+      .contains("- OH jumps from 2.05 to 2.11 MW, over its limit of 2, and trips.")
+  })
+}
+
+test "a load that was fine gets as many places as the one that it was raised to" with scenarios {
+  scenarios.run(main, autostart: false, () => {
+    write_file(
+      "fine.grid",
+      """
+        title Fine Margins
+        briefing HL pushes DL a shade over its limit.
+        minutes 1
+        town Ely at 2 1 uses 4 5
+        town Jedburgh at 4 2 uses 2 2
+        town Hexham at 3 2 uses 4 5
+        town Stirling at 3 3 uses 4 4
+        town Looe at 1 2 uses 4 6
+        station Dunbar at 1 3
+        line DS resistance 8 limit 10 closed
+        line SJ resistance 8 limit 3 closed
+        line JH resistance 8 limit 2
+        line EJ resistance 8 limit 2
+        line HL resistance 7 limit 6 open
+        line DL resistance 3 limit 14
+        line SH resistance 1 limit 6 closed
+        line EL resistance 8 limit 7
+        """,
+    )
+    lost = reply_to("decimals, load fine.grid, close HL, halftime")
+    expect lost.contains("14   11.2       14.02 !\n")
+    expect lost.contains("- DL carries 14.02 MW, over its limit of 14, and trips.")
+    expect lost.contains("fine at 11.83 MW, but\nclosing HL raised that to 14.02. Just")
   })
 }
 

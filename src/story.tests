@@ -125,17 +125,17 @@ test "loads that only round alike aren't called just the same" {
   grid.lines[2].resistance = 100_000
   grid.lines.push(Line { from: 0, to: 1, resistance: 701, limit: 35 })
   expect explanation(grid, Attempt(grid, []), 1, :decimals).ends_with(
-    "put 35.0 MW on AB instead of 35.0, against its limit of 35. The grid would have held."
+    "put 34.98 MW on AB instead of 35.01, against its limit of 35. The grid would have held."
   )
 }
 
-test "a load jumps even if it rises by too little to show in decimals" {
+test "a load jumps even if it rises by too little to show in tenths" {
   var grid = triangle()
   grid.lines[2].resistance = 1000
   grid.lines.push(Line { from: 0, to: 2, resistance: 1, limit: 1 })
   expect chain_of_failures(grid, Cascade(grid, [true, true, true, true], :surge), :decimals)[..2]
     == [
       "AC carries 5.0 MW, over its limit of 1, and trips.",
-      "AB jumps from 40.0 to 40.0 MW, over its limit of 35, and trips.",
+      "AB jumps from 39.965 to 39.970 MW, over its limit of 35, and trips.",
     ]
 }
