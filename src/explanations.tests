@@ -5,9 +5,9 @@ import ./fraction { Notation }
 import ./game { GridNumber }
 import ./grid { Grid }
 import ./puzzle { Puzzle, puzzles }
-import ./reading { blanks }
+import ./reading { are_loads, blanks }
 import ./round { Round }
-import ./samples { loadable_puzzle, positions }
+import ./samples { close_call_puzzle, loadable_puzzle, positions }
 import ./search { find_route }
 import ./story { explanation }
 
@@ -80,9 +80,15 @@ fn expect_replay(grid: Grid, played: Attempt, replay: Attempt, told: Str, notati
     line = line_named(grid, name)
     load = played.peak().load(line)
     replayed = replay.peak().load(line)
-    expect replayed_load == replayed.text_in(notation) and limit == "{grid.lines[line].limit}"
-    expect comparison
-      == if load == replayed { "just the same" } else { "instead of {load.text_in(notation)}" }
+    expect limit == "{grid.lines[line].limit}"
+    if load == replayed {
+      expect comparison == "just the same"
+      expect are_loads([replayed_load], [replayed], grid.lines[line].limit, notation)
+    } else {
+      expect comparison.strip_prefix("instead of ") is some(actual)
+        and are_loads([replayed_load, actual], [replayed, load], grid.lines[line].limit, notation)
+    }
+
     if blanks(outcome, "The surge would _have _.") is some([_, damage]) {
       expect replay.ending == :failed_in_surge
       expect_damage(grid, replay, damage)
@@ -113,8 +119,8 @@ fn expect_true_reason(grid: Grid, played: Attempt, told: Str, notation: Notation
     expect play_on(grid, [], action).moves == [line_named(grid, switch)]
     expect replay.peak().closed[line] and not replay.peak().is_overloaded(grid, line)
     expect replay.cascade.trips.all(trip => not trip.lines.has(line))
-    expect replayed_load == replay.peak().load(line).text_in(notation)
-    expect load == played.peak().load(line).text_in(notation)
+    exact = [replay.peak().load(line), played.peak().load(line)]
+    expect are_loads([replayed_load, load], exact, grid.lines[line].limit, notation)
     replay.moves
   } else if blanks(told, "Had you left _ _, _") is some([name, setting, rest]) {
     switch = line_named(grid, name)
@@ -373,4 +379,10 @@ test "explanations keep all of those rules in every position of a player's grid"
   expect_right_blames(puzzle)
   expect_early_whistles_point_to_wins(puzzle)
   expect_right_remedies(puzzle)
+}
+
+test "an explanation is true in every position of a close call" (seed: u32) {
+  set_time_limit(120s)
+  var seen = Set<List<Size>>()
+  explore(close_call_puzzle(seed), [], edit seen)
 }

@@ -1,4 +1,5 @@
 // Exact fractions that aren't negative, for loads.
+import big { Integer }
 
 // It's kept in lowest terms, so `==` compares values.
 pub type Fraction { pub readonly numerator: Int, pub readonly denominator: Int }
@@ -26,26 +27,71 @@ pub fn Fraction.percent(self) -> Int {
   (@numerator * 100).ceil_div(@denominator)
 }
 
-type Tenths = Decimal(1)
-
-fn Fraction.nearest_tenth(self) -> Tenths {
-  // It's within half a tenth, and a half goes up.
-  claim (2 * result.units - 1) * @denominator
-    <= 20 * @numerator
-    < (2 * result.units + 1) * @denominator
-
-  Tenths.from_ratio(@numerator, @denominator, :half_up)
-    else panic("a load is far below 2^63 tenths")
-}
-
 // How loads are written for the player. It plays no part in working them out or comparing them.
 pub type Notation = fractions | decimals
 
-pub fn Fraction.text_in(self, notation: Notation) -> Text {
+// A load that stands alone, on a line with this limit.
+pub fn Fraction.text_in(self, notation: Notation, limit: Int) -> Text {
+  compared_in(notation, self, self, limit).0
+}
+
+// Two loads that a sentence compares, on a line with this limit.
+pub fn compared_in(
+  notation: Notation,
+  first: Fraction,
+  second: Fraction,
+  limit: Int,
+) -> (Text, Text) {
   match notation {
-    :fractions => @text()
-    :decimals => @nearest_tenth().text()
+    :fractions => (first.text(), second.text())
+    :decimals => {
+      places = places_needed(first, second, limit)
+      (first.decimal(places), second.decimal(places))
+    }
   }
+}
+
+fn places_needed(first: Fraction, second: Fraction, limit: Int) -> Size {
+  // It's the fewest places, one at least, at which the loads look as they are.
+  claim result >= 1 and look_as_they_are(first, second, limit, result)
+  claim every fewer in 1..result { not look_as_they_are(first, second, limit, fewer) }
+
+  1
+}
+
+// Each looks over the limit exactly when it is, and larger than the other exactly when it is.
+spec fn look_as_they_are(first: Fraction, second: Fraction, limit: Int, places: Int) -> Bool {
+  shown_limit = limit * Int(10).power(places)
+  shown_first = nearest_units(first, places)
+  shown_second = nearest_units(second, places)
+  difference = first.numerator * second.denominator - second.numerator * first.denominator
+  (shown_first > shown_limit) == (first.numerator > limit * first.denominator)
+    and (shown_second > shown_limit) == (second.numerator > limit * second.denominator)
+    and (shown_first > shown_second) == (difference > 0)
+    and (shown_first < shown_second) == (difference < 0)
+}
+
+// A unit is 1 in the last of the places.
+spec fn nearest_units(load: Fraction, places: Int) -> Int {
+  // It's within half a unit, and a half goes up.
+  claim (2 * result - 1) * load.denominator
+    <= 2 * load.numerator * Int(10).power(places)
+    < (2 * result + 1) * load.denominator
+
+  (2 * load.numerator * Int(10).power(places) + load.denominator) / (2 * load.denominator)
+}
+
+// Telling two loads apart may take more digits than an i128 can work with.
+fn Fraction.rounded(self, places: Size) -> Integer {
+  claim result.value() == nearest_units(self, places)
+
+  scaled = Integer.from_int(10).pow(places).mul_int(@numerator)
+  scaled.div_rounded(Integer.from_int(@denominator), :half_up) else panic("a denominator isn't 0")
+}
+
+fn Fraction.decimal(self, places: Size) -> Text {
+  digits = @rounded(places).decimal().pad_start(places + 1, '0')
+  "{digits[..digits.size - places]}.{digits[digits.size - places..]}"
 }
 
 // A mixed number, such as 12 3/7, is easy to compare with a limit.
@@ -75,7 +121,7 @@ test "a decimal is rounded to the nearest tenth, and a half goes up" {
     (19_999, 20, "1000.0"),
     (2.pow(60) - 1, 2.pow(62), "0.2"),  // A float couldn't tell this from a quarter.
   )
-  expect Fraction(numerator, denominator).text_in(:decimals) == shown
+  expect Fraction(numerator, denominator).text_in(:decimals, limit: 1000) == shown
 }
 
 test "fractions compare by value" {

@@ -1,6 +1,5 @@
 // Reads what the game prints, for the other tests.
-import ./flows { Flows }
-import ./fraction { Notation }
+import ./fraction { Fraction, Notation }
 
 // What the text has in place of each _ in the pattern, or none if it doesn't fit.
 pub fn blanks(text: Str, pattern: Str) -> List<Text>? {
@@ -32,19 +31,48 @@ pub fn column(shown: Str, heading: Str) -> List<Text> {
   rows[1..].map(row => copy row[left..if is_last { row.size } else { right }].trim())
 }
 
-// The text is the line's load, as a mixed number in lowest terms or to the nearest tenth.
-pub fn is_load(text: Str, flows: Flows, line: Size, notation: Notation) -> Bool {
-  flow = flows.by_line[line].abs()
-  if notation == :decimals { return text == by_long_division(flow, flows.denominator) }
-  mixed_number(text) is some((numerator, denominator))
-    and numerator * flows.denominator == flow * denominator
+// The texts are one load, or two that a sentence compares, on a line with this limit. They're mixed
+// numbers in lowest terms, or else decimals with the fewest places that don't mislead.
+pub fn are_loads(texts: [Text], loads: [Fraction], limit: Int, notation: Notation) -> Bool {
+  if notation == :fractions {
+    return texts.map(text => mixed_number(text))
+      == loads.map(load => some((load.numerator, load.denominator)))
+  }
+
+  var places = 1
+  while misleads(loads, limit, places) { places += 1 }
+
+  texts == loads.map(load => {
+    digits = by_long_division(load, places).map(digit => "{digit}")
+    "{digits[0]}.{digits[1..].join("")}"
+  })
 }
 
-// Works out two digits after the point, and rounds up if the second is 5 or more.
-fn by_long_division(numerator: Int, denominator: Int) -> Text {
-  hundredths = i128(numerator) * 100 / denominator
-  tenths = hundredths / 10 + if hundredths % 10 >= 5 { 1 } else { 0 }
-  "{tenths / 10}.{tenths % 10}"
+fn misleads(loads: [Fraction], limit: Int, places: Int) -> Bool {
+  shown = loads.map(load => by_long_division(load, places))
+  shown_limit = [limit] + List.filled(places, 0)
+  for at, load in loads {
+    if (shown[at] > shown_limit) != load.is_above(Fraction(limit, 1)) { return true }
+  }
+
+  loads is [first, second] and first != second and shown[0] == shown[1]
+}
+
+// The whole part, and then each digit after the point. It rounds up if the next is 5 or more.
+fn by_long_division(load: Fraction, places: Int) -> List<Int> {
+  var digits = List<Int>(), rest = i128(load.numerator)
+  for _ in 0..=places {
+    digits.push(Int(rest / load.denominator))
+    rest = rest % load.denominator * 10
+  }
+
+  if rest / load.denominator >= 5 { digits[places] += 1 }
+  for at in reverse 1..=places {
+    digits[at - 1] += digits[at] / 10
+    digits[at] %= 10
+  }
+
+  digits
 }
 
 fn mixed_number(text: Str) -> (Int, Int)? {

@@ -156,6 +156,22 @@ pub fn loadable_puzzle(seed: u32) -> Puzzle {
   }
 }
 
+// It loads, and if it's left alone a line is over its limit by too little to show in tenths.
+pub fn close_call_puzzle(seed: u32) -> Puzzle {
+  var rng = random.new(seed)
+  loop {
+    var puzzle = random_puzzle(edit rng), is_close = false
+    surge = flows_after(puzzle.grid, [], :surge)
+    for index, edit line in puzzle.grid.lines {
+      load = surge.by_line[index].abs()
+      line.limit = max(line.limit, load.ceil_div(surge.denominator) - 1)
+      if 0 < 20 * (load - line.limit * surge.denominator) < surge.denominator { is_close = true }
+    }
+
+    if is_close and find_flaw(puzzle.grid, puzzle.minutes) is none { return puzzle }
+  }
+}
+
 // Up to four moves, on the switches that these numbers pick.
 pub fn pick_moves(grid: Grid, picks: [u8]) -> List<Size> {
   switches = grid.switches()

@@ -1,8 +1,8 @@
 import ./flows { Flows }
 import ./grid { Grid, Period, Place }
 import ./puzzle { puzzles }
-import ./reading { blanks, column, drawn_line, is_load, section }
-import ./samples { loadable_puzzle, positions, triangle }
+import ./reading { are_loads, blanks, column, drawn_line, section }
+import ./samples { close_call_puzzle, loadable_puzzle, positions, triangle }
 
 test "the forecast gives way to the last move's effect" {
   var round = Round(triangle(), 1)
@@ -63,7 +63,7 @@ fn expect_loads(cells: [Text], grid: Grid, moves: [Size], period: Period, notati
       continue
     }
 
-    expect is_load(cell.trim_suffix(" !"), flows, line, notation)
+    expect are_loads([cell.trim_suffix(" !")], [flows.load(line)], grid.lines[line].limit, notation)
     expect cell.ends_with(" !") == flows.is_overloaded(grid, line)
   }
 }
@@ -184,11 +184,12 @@ fn expect_true_events(round: Round, notation: Notation) {
 
     expect dark.sorted() == flows.dark_towns(grid).map(town => town.name).sorted()
     expect closed[line] and flows.is_overloaded(grid, line) and limit == "{grid.lines[line].limit}"
-    if blanks(loads, "from _ to _") is some([earlier, later]) {
-      expect is_load(earlier, before, line, notation) and is_load(later, flows, line, notation)
-      expect verb == "jumps" and flows.load(line).is_above(before.load(line))
+    load = flows.load(line)
+    if blanks(loads, "from _ to _") is some(both) {
+      expect are_loads(both, [before.load(line), load], grid.lines[line].limit, notation)
+      expect verb == "jumps" and load.is_above(before.load(line))
     } else {
-      expect verb == "carries" and is_load(loads, flows, line, notation)
+      expect verb == "carries" and are_loads([loads], [load], grid.lines[line].limit, notation)
     }
 
     closed[line] = false
@@ -217,5 +218,15 @@ test "the table, the map and the events are true in every position of a player's
       expect_true_table(round, notation)
       if round.ending is some(ending) and ending != :won { expect_true_events(round, notation) }
     }
+  }
+}
+
+test "in decimals, the table and the events are true in every position of a close call" (
+  seed: u32,
+) {
+  set_time_limit(120s)
+  for round in positions(close_call_puzzle(seed)) {
+    expect_true_table(round, :decimals)
+    if round.ending is some(ending) and ending != :won { expect_true_events(round, :decimals) }
   }
 }

@@ -2,7 +2,7 @@
 import ./attempt { Attempt }
 import ./blame { Blame }
 import ./cascade { Cascade }
-import ./fraction { Notation }
+import ./fraction { Notation, compared_in }
 import ./grid { Grid, Place }
 
 // Tells a chain of failures, with a sentence for each event.
@@ -16,16 +16,15 @@ pub fn chain_of_failures(grid: Grid, cascade: Cascade, notation: Notation) -> Li
     trip = cascade.trips.get(step) else break
     for line in trip.lines {
       load = flows.load(line)
+      limit = grid.lines[line].limit
       change = if step > 0 and load.is_above(cascade.after(step - 1).load(line)) {
-        "jumps from {cascade.after(step - 1).load(line).text_in(notation)} to"
+        (from, to) = compared_in(notation, cascade.after(step - 1).load(line), load, limit)
+        "jumps from {from} to {to}"
       } else {
-        "carries"
+        "carries {load.text_in(notation, limit)}"
       }
 
-      events.push(
-        "{grid.line_name(line)} {change} {load.text_in(notation)} MW, "
-          + "over its limit of {grid.lines[line].limit}, and trips."
-      )
+      events.push("{grid.line_name(line)} {change} MW, over its limit of {limit}, and trips.")
     }
   }
 
@@ -68,8 +67,10 @@ fn explain_backfire(
   notation: Notation,
 ) -> Text {
   line = attempt.peak().busiest_line(grid)
-  "{grid.line_name(line)} would have been fine at {replay.peak().load(line).text_in(notation)} MW, "
-    + "but {doing(grid, [], switch)} raised that to {attempt.peak().load(line).text_in(notation)}. "
+  limit = grid.lines[line].limit
+  (fine, raised) = compared_in(notation, replay.peak().load(line), attempt.peak().load(line), limit)
+  "{grid.line_name(line)} would have been fine at {fine} MW, "
+    + "but {doing(grid, [], switch)} raised that to {raised}. "
     + "Just leaving {grid.line_name(switch)} alone wouldn't have saved the grid, though."
 }
 
@@ -117,14 +118,11 @@ fn explain_replay(
 
   load = attempt.peak().load(line)
   replayed_load = replay.peak().load(line)
-  comparison = if load == replayed_load {
-    "just the same"
-  } else {
-    "instead of {load.text_in(notation)}"
-  }
-
-  "{supposing}, the kettles would have put {replayed_load.text_in(notation)} MW "
-    + "on {grid.line_name(line)} {comparison}, against its limit of {grid.lines[line].limit}. {outcome}"
+  limit = grid.lines[line].limit
+  (supposed, actual) = compared_in(notation, replayed_load, load, limit)
+  comparison = if load == replayed_load { "just the same" } else { "instead of {actual}" }
+  "{supposing}, the kettles would have put {supposed} MW "
+    + "on {grid.line_name(line)} {comparison}, against its limit of {limit}. {outcome}"
 }
 
 // What throwing the switch does after these moves, as in "opening AB".

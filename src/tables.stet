@@ -35,7 +35,7 @@ fn load_cell(grid: Grid, flows: Flows, index: Size, notation: Notation) -> Text 
   if not flows.closed[index] { return "  -" }
 
   // The whole parts line up, so that a column is easy to scan.
-  load = flows.load(index).text_in(notation)
+  load = flows.load(index).text_in(notation, grid.lines[index].limit)
   whole = load.cut(if notation == :decimals { '.' } else { ' ' }).0
   indent = if whole.has('/') { 4 } else { max(3 - whole.size, 0) }
   warning = if flows.is_overloaded(grid, index) { " !" } else { "" }

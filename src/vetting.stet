@@ -61,7 +61,7 @@ pub fn Flaw.reason(self, grid: Grid, notation: Notation) -> Text {
   match self {
     :starts_dark(town) => "{town} starts out dark."
     :starts_overloaded(line, load) =>
-      "{grid.line_name(line)} starts at {load.text_in(notation)} MW, "
+      "{grid.line_name(line)} starts at {load.text_in(notation, grid.lines[line].limit)} MW, "
         + "over its limit of {grid.lines[line].limit}."
     :needs_no_change => "it needs no change."
     :cannot_be_won => "it can't be won."

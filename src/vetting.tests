@@ -1,7 +1,8 @@
 import random
 import ./grid_file
 import ./puzzle { Puzzle, puzzles }
-import ./samples { derby, random_puzzle }
+import ./reading { are_loads, blanks }
+import ./samples { close_call_puzzle, derby, random_puzzle }
 
 fn verdict(file: Str) -> Text {
   puzzle = grid_file.parse(file)
@@ -25,6 +26,19 @@ test "the first line that's overloaded is named, and not the worst" {
   expect verdict(derby.replace("25 40", "50 60").replace("15 open", "5 closed"))
     == "AB starts at 37 1/2 MW, over its limit of 35."
   expect verdict(derby.replace("25 40", "35 44")) == "fit"
+}
+
+test "a grid that starts over a limit is shown to, however close it is" (seed: u32) {
+  set_time_limit(120s)
+  var grid = close_call_puzzle(seed).grid
+  for edit place in grid.places {
+    if place.role is :town(_, surge) { place.role = :town(surge, surge) }
+  }
+
+  expect find_flaw(grid, 1) is some(flaw)
+    and flaw is :starts_overloaded(line, load)
+    and blanks(flaw.reason(grid, :decimals), "_ starts at _ MW, _") is some([_, shown, _])
+    and are_loads([shown], [load], grid.lines[line].limit, :decimals)
 }
 
 test "a grid that holds at halftime needs no change, even if there's nothing on it" {
