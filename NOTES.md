@@ -1,10 +1,7 @@
 # Notes
 
 ## Open questions about the spec
-- In decimals, two numbers that differ by less than a tenth can look alike, as in "35.0 MW, over its
-  limit of 35", "jumps from 20.0 to 20.0" or "35.0 MW on AB instead of 35.0". The words follow the
-  exact loads, which `fractions` shows. Should such a sentence say "just over", or give more digits?
-  The ticket asks for the nearest tenth, and for no new words.
+None.
 
 ## Rules that must always hold
 1. No power appears or vanishes: what enters each place is exactly what leaves it or is used there.
@@ -29,6 +26,8 @@
     a hint or the switch that mattered most.
 14. If I'm told that neither leaving one switch alone nor throwing one more at the end would have
     saved the grid, none of those changes would have.
+15. In decimals, a load looks over its limit exactly when it is, and two different loads that a
+    sentence compares never look alike.
 
 ## Other rules
 - Stations have no limits. All push equally hard, and resistance decides how much each one supplies.
@@ -66,9 +65,11 @@
   now shown as decimals." or "...as fractions.", even if they were already, and shows the round as
   it stands, without the heading and briefing.
 - The game begins with fractions, and my choice lasts until I change it or quit.
-- In decimals, a load is rounded to the nearest tenth, and a half goes up. That goes for tables,
-  chains of failures, explanations and the refusal of a grid that starts over a limit. Limits, what
-  towns use or lose, the map and exported files are the same either way.
+- Decimals, with the places that README.md gives, are used in tables, chains of failures,
+  explanations and the refusal of a grid that starts over a limit. Limits, what towns use or lose,
+  the map and exported files are the same either way.
+- Each cell of a table is judged alone for its places, and so is a load that's "just the same".
+  "Jumps from", "instead of" and "raised that to" each judge their two loads together.
 - Exact loads decide a table's `!`, and words such as "jumps" and "just the same", even in decimals.
 - In a table, whole parts of up to three digits line up, and a fourth digit pushes its load right.
 - A table may be wider than 79 columns, and is never narrowed or wrapped.

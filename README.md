@@ -19,8 +19,12 @@ Loads begin as exact fractions, such as `12 3/7`. `decimals` shows them to the n
 as `12.4`, with a half going up, and `fractions` changes back. Both are free, work at any time, and
 last until you change your mind or quit.
 
-The game still works with exact loads. So a line that shows `38.0` can be over a limit of 38, and
-then it's marked with `!` and can trip. `fractions` shows by how much it's over.
+The game still works with exact loads, and gives more places only where a tenth would mislead:
+- A load that's over its line's limit gets the fewest places that show it as over. With a limit of
+  25, `25 1/23` is `25.04`. One that's within its limit keeps one place, even if it rounds up to it.
+- Two different loads that a sentence compares get the same number of places. It's the fewest at
+  which they look different and any that's over the limit shows as over, as in "8.80 MW on HK
+  instead of 8.84".
 
 ## Grids of your own
 `load FILE` plays a grid from a file. `export FILE` writes the current grid, as it starts, to a new
@@ -126,7 +130,11 @@ differently. That it keeps your other moves in order, and which replay is chosen
 - All that the program does to files is read them, and save new ones by a call that never overwrites.
 
 **Decimals** (src/fraction.stet, src/game.stet)
-- Rounding a line's load gives the nearest tenth, and a half goes up.
+- A load is rounded to the nearest in its last place, and a half goes up.
+- At the number of places that's chosen, a load is over its limit exactly when the exact one is, and
+  of two that are compared, one is larger exactly when the exact one is. It's the fewest places that
+  do so, one at least, and the search for it always ends. That each table and sentence passes the
+  right loads and limit, and where the point is written, are only tested.
 - The game begins with fractions. `decimals` and `fractions` set your choice and change nothing
   else, and no other command changes it. That your choice has no effect on later moves, hints or the
   switch that mattered most is only tested.
@@ -157,8 +165,9 @@ explanations. The same checks run on generated grids with up to four switches an
 - From every position, the hints win in as many steps as they say. The search agrees with trying
   every plan on small grids.
 - The tables, chains of failures and explanations above are read back in both decimals and
-  fractions. Tables and chains agree with long division, and an explanation names the same switch
-  and supposes the same plan either way.
+  fractions. Their decimals agree with long division, and an explanation names the same switch and
+  supposes the same plan either way. So that more places are needed, they're also read back on
+  generated grids where a line is only just over its limit, as is the refusal of one that starts so.
 - Random games that change between the two have the same moves, endings and hints as games that
   never do, and the same replies whenever they're back in fractions (src/game.tests).
 - A file's rules, and the row that's blamed for a mistake, by examples. Each of the eight grids, and

@@ -1,5 +1,5 @@
 // Exact fractions that aren't negative, for loads.
-import big { Integer }
+import big { Integer, power }
 
 // It's kept in lowest terms, so `==` compares values.
 pub type Fraction { pub readonly numerator: Int, pub readonly denominator: Int }
@@ -52,16 +52,42 @@ pub fn compared_in(
 }
 
 fn places_needed(first: Fraction, second: Fraction, limit: Int) -> Size {
+  claim terminates
+
   // It's the fewest places, one at least, at which the loads look as they are.
   claim result >= 1 and look_as_they_are(first, second, limit, result)
   claim every fewer in 1..result { not look_as_they_are(first, second, limit, fewer) }
 
-  1
+  // Two loads that differ in tenths can look alike in hundredths, so test everything each time.
+  whole_limit = Fraction { numerator: limit, denominator: 1 }
+  var places: Size = 1
+  while hides_excess(first, whole_limit, places)
+      or hides_excess(second, whole_limit, places)
+      or hides_excess(first, second, places)
+      or hides_excess(second, first, places) {
+    decreases max(first.denominator * second.denominator - power(10, places), 0)
+
+    prove power(10, places + 1) == 10 * power(10, places)
+    places += 1
+  }
+
+  places
+}
+
+// The load is above the other, but wouldn't look it.
+fn hides_excess(load: Fraction, other: Fraction, places: Size) -> Bool {
+  claim result
+    == (load.is_above(other) and nearest_units(load, places) <= nearest_units(other, places))
+
+  // Different fractions are at least one over both denominators apart, so enough places show it.
+  claim if result { power(10, places) < load.denominator * other.denominator }
+
+  load.is_above(other) and load.rounded(places).compare(other.rounded(places)) <= 0
 }
 
 // Each looks over the limit exactly when it is, and larger than the other exactly when it is.
 spec fn look_as_they_are(first: Fraction, second: Fraction, limit: Int, places: Int) -> Bool {
-  shown_limit = limit * Int(10).power(places)
+  shown_limit = limit * power(10, places)
   shown_first = nearest_units(first, places)
   shown_second = nearest_units(second, places)
   difference = first.numerator * second.denominator - second.numerator * first.denominator
@@ -75,10 +101,10 @@ spec fn look_as_they_are(first: Fraction, second: Fraction, limit: Int, places: 
 spec fn nearest_units(load: Fraction, places: Int) -> Int {
   // It's within half a unit, and a half goes up.
   claim (2 * result - 1) * load.denominator
-    <= 2 * load.numerator * Int(10).power(places)
+    <= 2 * load.numerator * power(10, places)
     < (2 * result + 1) * load.denominator
 
-  (2 * load.numerator * Int(10).power(places) + load.denominator) / (2 * load.denominator)
+  (2 * load.numerator * power(10, places) + load.denominator) / (2 * load.denominator)
 }
 
 // Telling two loads apart may take more digits than an i128 can work with.
@@ -109,7 +135,7 @@ test "a fraction is shown as a mixed number in lowest terms" {
     == "12 3/7, 1/3, 4, 0"
 }
 
-test "a decimal is rounded to the nearest tenth, and a half goes up" {
+test "a load that's within its limit is rounded to the nearest tenth, and a half goes up" {
   (numerator, denominator, shown) = each(
     (87, 7, "12.4"),
     (25, 4, "6.3"),
