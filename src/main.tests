@@ -382,6 +382,30 @@ test "a load that was fine gets as many places as the one that it was raised to"
   })
 }
 
+test "one byte-order mark at the start is ignored, but counts toward the size" with scenarios {
+  scenarios.run(main, autostart: false, () => {
+    write_file("plain.grid", derby)
+    write_file("marked.grid", "\u{feff}{derby}")
+    write_file("comment.grid", "\u{feff}# Saved on Windows.\n{derby}".replace("\n", "\r\n"))
+    write_file("largest.grid", "\u{feff}" + derby.pad_end(99_997))
+    for name in ["marked.grid", "comment.grid", "largest.grid"] {
+      expect reply_to("load {name}") == reply_to("load plain.grid")
+    }
+
+    expect reply_to("load marked.grid, close BC, halftime").contains("The grid holds.")
+    _ = run_command("", input: "load comment.grid\nexport copy.grid")
+    expect read_file("copy.grid") == derby
+
+    write_file("twice.grid", "\u{feff}\u{feff}{derby}")
+    write_file("later.grid", "\u{feff}" + derby.replace("minutes", "\u{feff}minutes"))
+    write_file("large.grid", "\u{feff}" + derby.pad_end(99_998))
+    advice = "use only printable ASCII, with no accents or hidden characters."
+    expect reply_to("load twice.grid") == "Can't load twice.grid: row 1: {advice}"
+    expect reply_to("load later.grid") == "Can't load later.grid: row 3: {advice}"
+    expect reply_to("load large.grid") == "Can't load large.grid: it can't be read."
+  })
+}
+
 test "a missing file or a folder can't be read" with scenarios {
   scenarios.run(main, autostart: false, () => {
     name = each("missing.grid", ".")
