@@ -1,5 +1,6 @@
+import random
 import ./puzzle { puzzles }
-import ./samples { derby, full_grid, loadable_puzzle }
+import ./samples { derby, full_grid, loadable_puzzle, random_puzzle }
 
 test "a grid is written with a row for each place and line, in the game's order" {
   expect format(Puzzle { ..puzzles[0], briefing: "Give Bray a second way in." }) == """
@@ -40,6 +41,35 @@ test "comments, spacing and Windows line endings change nothing" {
 fn mistake_in(contents: Str) -> Text {
   _ = parse(contents) catch mistake { return "{mistake}" }
   "none"
+}
+
+// The grid that's read, or else the mistake.
+fn outcome(contents: Str) -> Text {
+  format(parse(contents)) catch mistake { "{mistake}" }
+}
+
+test "what an editor adds unseen never changes how a file is read, good or bad" (seed: u32) {
+  var rng = random.new(seed)
+  var rows = format(random_puzzle(edit rng)).lines().map(row => copy row)
+  rng.shuffle(edit rows)
+  rows.insert(each(0, rng.below(rows.size)), each("", "# A note", " \t# A note", "kettle"))
+  start = each("", "\u{feff}")
+  ending = each("\n", "\r\n")
+  expect outcome(start + rows.join(ending) + each("", ending)) == outcome(rows.join("\n"))
+  expect outcome(start) == "it has no title."
+}
+
+test "any other byte-order mark is a mistake in its row, unless it's in a comment" {
+  before = each("", "\u{feff}")
+  file = "# A note\n{derby}"
+  for at in (if before.is_empty() { 1 } else { 0 })..=file.size {
+    mistake = mistake_in("{before}{file[..at]}\u{feff}{file[at..]}")
+    if 0 < at <= "# A note".size {
+      expect mistake == "none"
+    } else {
+      expect mistake.starts_with("row {file[..at].count("\n") + 1}: use only printable ASCII")
+    }
+  }
 }
 
 test "of two rows that clash, the later is blamed" {
