@@ -83,6 +83,7 @@ None.
   that may be a place's is wrong.
 - A line clashes with a place that's in its way, so the later of their two rows is blamed.
 - A comment may be indented, and may hold any bytes. In any other row, a character that isn't
-  printable ASCII or a tab is a mistake. That includes a byte-order mark.
+  printable ASCII or a tab is a mistake. That includes any byte-order mark but one that begins the
+  file.
 - A title or a briefing is measured and compared once its extra spaces are gone.
 - A briefing is wrapped at its spaces, and a word that's wider than the screen is left whole.

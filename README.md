@@ -49,7 +49,8 @@ file that you can change or share. FILE is the rest of what you type, so it may 
 
 - Numbers are whole. Rows come in any order, and places and lines keep the file's order in the game.
 - Blank rows, rows beginning with `#`, extra spaces and tabs, and Windows line endings are ignored.
-  A file can have 100,000 bytes at most.
+  So is one UTF-8 byte-order mark at the very start, which an export never has. A file can have
+  100,000 bytes at most, counting that mark.
 - A line runs straight across or down if it can. Otherwise it turns once: at the corner level with
   its first place if no place is there, and else at the other. It may not pass through a place, or
   share a square on its way with another line. So if AB is blocked, BA may not be.
@@ -171,7 +172,8 @@ explanations. The same checks run on generated grids with up to four switches an
 - Random games that change between the two have the same moves, endings and hints as games that
   never do, and the same replies whenever they're back in fractions (src/game.tests).
 - A file's rules, and the row that's blamed for a mistake, by examples. Each of the eight grids, and
-  generated ones, is read back from its export just as it was (src/grid_file.tests).
+  generated ones, is read back from its export just as it was. Generated files, good and bad, read
+  the same with a byte-order mark or Windows line endings (src/grid_file.tests).
 - On 600 generated grids, whether one is fit, can't be won or needs more minutes agrees with trying
   every move (src/vetting.tests).
 - Replies come within two seconds on a full map where the search has to try all 1,024 settings, and

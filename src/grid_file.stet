@@ -6,6 +6,9 @@ import ./puzzle { Puzzle }
 
 const max_switches = 10
 
+// Some editors put this at the start of a file, and don't show it.
+const byte_order_mark = "\u{feff}"
+
 // Rows are counted from 1.
 pub type Mistake = in_row(number: Int, advice: Text) | missing(what: Text)
 
@@ -54,8 +57,9 @@ type Draft {
 }
 
 pub fn parse(contents: [u8]) -> Puzzle {
+  unmarked = contents.strip_prefix(byte_order_mark) else contents
   var draft = Draft {}, has_every_place = true
-  for index, whole_row in contents.split('\n').list() {
+  for index, whole_row in unmarked.split('\n').list() {
     bytes = whole_row.strip_suffix("\r") else whole_row
     draft.add_row(bytes, index + 1) catch bad {
       draft.blame(index + 1, bad.advice)

@@ -60,6 +60,12 @@ expect_reply 'load blank' 'row 100000: '
 yes x | head -c 100000 > wrong
 expect_reply 'load wrong' 'row 1: '
 
+# A byte-order mark counts toward the size.
+{ printf '\357\273\277'; cat hard blank; } | head -c 100000 > marked
+expect_reply 'load marked' '=== Grid 9 of 9: Penalties ==='
+echo >> marked
+expect_reply 'load marked' "it can't be read."
+
 mkdir folder
 mkfifo pipe
 ln -s nowhere broken
