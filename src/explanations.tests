@@ -32,17 +32,6 @@ fn replays_of(grid: Grid, played: Attempt) -> List<Attempt> {
     + grid.switches().map(switch => Attempt(grid, (copy played.moves) + [switch]))
 }
 
-// Whether the replay did this, as a player would judge it, whatever the game's ranking says.
-fn would_have(deed: Str, replay: Attempt, played: Attempt) -> Bool {
-  match deed {
-    "saved the grid" => replay.ending == :won
-    "helped" => replay.ending != :failed_at_switch and trip_count(replay) < trip_count(played)
-    else => panic("this test can't play out a denial that's worded like that")
-  }
-}
-
-fn trip_count(played: Attempt) -> Int { played.cascade.trips.sum(trip => trip.lines.size) }
-
 // Plays on to a win, which has to take just `count` more moves, beginning with this action.
 fn play_to_win(grid: Grid, moves: [Size], action: Str, count: Str) -> List<Size> {
   move_count = moves.size + (count.to_int() else panic("a win's length isn't a number"))
@@ -110,7 +99,7 @@ fn expect_true_reason(grid: Grid, played: Attempt, told: Str, notation: Notation
     + "Just leaving _ alone wouldn't have saved the grid, though."
   too_soon = "You called halftime too soon. You were _ _ from a win, beginning with _."
   no_help = "Neither leaving one switch alone nor throwing one more at the end "
-    + "would have _, but _ begins a win in _ _ from the start."
+    + "would have saved the grid, but _ begins a win in _ _ from the start."
   if blanks(told, backfire) is some([name, replayed_load, action, load, switch]) {
     line = line_named(grid, name)
     replay = play_without(grid, moves, line_named(grid, switch))
@@ -152,9 +141,9 @@ fn expect_true_reason(grid: Grid, played: Attempt, told: Str, notation: Notation
   } else if blanks(told, too_soon) is some([count, _, action]) {
     expect played.ending == :failed_in_surge
     play_to_win(grid, moves, action, count)
-  } else if blanks(told, no_help) is some([denied, action, count, _]) {
+  } else if blanks(told, no_help) is some([action, count, _]) {
     for replay in replays_of(grid, played) {
-      expect not would_have(denied, replay, played)
+      expect replay.ending != :won
       expect not is_better(grid, replay, played)
     }
 
