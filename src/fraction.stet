@@ -67,7 +67,6 @@ fn places_needed(first: Fraction, second: Fraction, limit: Int) -> Size {
       or hides_excess(second, first, places) {
     decreases max(first.denominator * second.denominator - power(10, places), 0)
 
-    prove power(10, places + 1) == 10 * power(10, places)
     places += 1
   }
 
