@@ -21,10 +21,11 @@ last until you change your mind or quit.
 
 The game still works with exact loads, and gives more places only where a tenth would mislead:
 - A load that's over its line's limit gets the fewest places that show it as over. With a limit of
-  25, `25 1/23` is `25.04`. One that's within its limit keeps one place, even if it rounds up to it.
+  25, `25 1/23` is `25.04`.
 - Two different loads that a sentence compares get the same number of places. It's the fewest at
   which they look different and any that's over the limit shows as over, as in "8.80 MW on HK
   instead of 8.84".
+- Every other load keeps one place. With a limit of 11, `10 22/23` is `11.0`, and the line holds.
 
 ## Grids of your own
 `load FILE` plays a grid from a file. `export FILE` writes the current grid, as it starts, to a new
