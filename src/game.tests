@@ -1,17 +1,7 @@
 import ./attempt { Ending }
+import ./playing { play, winning_moves, wins_from }
 import ./reading { blanks, column }
 import ./samples { loadable_puzzle, positions }
-
-// Returns the reply to the last of the commands, which have commas between them.
-fn play(number: GridNumber, commands: Str) -> Text {
-  var game = Game(number), last = ""
-  for typed in commands.split(',') {
-    :say(text) = game.respond(typed) else panic("the game ended")
-    last = text
-  }
-
-  last
-}
 
 test "a line can be named from either end, with or without a verb" {
   expect play(1, each("close bc", "close CB", "bc")).starts_with("You close BC.")
@@ -58,8 +48,7 @@ test "a grid stays solved when it's played again" {
 }
 
 test "it's full time only once every grid is solved" {
-  all_but_first = "ac, go, next, cd, go, next, ef, ab, go, next, df, cd, be, go, next, "
-    + "gh, dh, fg, ab, go, next, be, ad, dg, be, go, next, gj, fj, fg, ei, bf, fj, go"
+  all_but_first = wins_from(2)
   expect play(2, all_but_first).ends_with("Solved! Type grids to see what's left.")
   expect play(2, "{all_but_first}, grid 1, bc, go").contains("Full time!")
 }
@@ -86,8 +75,8 @@ fn opening_loads(number: GridNumber) -> (Text, Text) {
   (loads_below(shown, "MW now"), loads_below(shown, "At halftime"))
 }
 
-fn final_loads(number: GridNumber, moves: Str) -> (Text, Text) {
-  shown = play(number, "{moves}, halftime")
+fn final_loads(number: GridNumber) -> (Text, Text) {
+  shown = play(number, "{winning_moves(number)}, halftime")
   (loads_below(shown, "MW before"), loads_below(shown, "At halftime"))
 }
 
@@ -127,31 +116,31 @@ test "each grid starts with the loads that are known to be right" {
 }
 
 test "each grid is won with the loads that are known to be right" {
-  expect final_loads(1, "BC") == ("20, 10, 5", "32 1/2, 17 1/2, 7 1/2")
-  expect final_loads(2, "AC")
+  expect final_loads(1) == ("20, 10, 5", "32 1/2, 17 1/2, 7 1/2")
+  expect final_loads(2)
     == ("19 1/2, 14 5/8, 4 1/8, 30, 20 7/8, -", "30, 22 1/2, 7 1/2, 50, 32 1/2, -")
-  expect final_loads(3, "CD") == ("15, -, 25, 10, -", "25, -, 30, 15, -")
-  expect final_loads(4, "EF, AB")
+  expect final_loads(3) == ("15, -, 25, 10, -", "25, -, 30, 15, -")
+  expect final_loads(4)
     == (
       "-, 15 5/23, 5 15/23, 15 15/23, 29 8/23, 5 5/23, 20 10/23",
       "-, 23 11/23, 10 10/23, 25 10/23, 49 13/23, 8 11/23, 31 22/23",
     )
-  expect final_loads(5, "DF, CD, BE")
+  expect final_loads(5)
     == (
       "15 65/144, 5 65/144, 36 23/72, 16 469/576, 31 239/576, 7 47/64, -, 28 337/576, 3 337/576",
       "25 5/48, 5 5/48, 51 11/24, 26 73/192, 42 11/192, 13 33/64, -, 37 181/192, 2 181/192",
     )
-  expect final_loads(6, "GH, DH, FG, AB")
+  expect final_loads(6)
     == (
       "10 5/6, 18 1/3, 10 5/6, 6 2/3, 40, 45, -, 6 2/3, -, 20",
       "15 5/9, 28 8/9, 15 5/9, 11 1/9, 60, 70, -, 11 1/9, -, 30",
     )
-  expect final_loads(7, "BE, AD, DG, BE")
+  expect final_loads(7)
     == (
       "32 62/89, 32 37/89, 22 62/89, -, 7 62/89, 7 37/89, -, 7 27/89, 34 79/89, -, 34 79/89",
       "49 64/89, 47 87/89, 34 64/89, -, 9 64/89, 12 87/89, -, 10 25/89, 52 27/89, -, 52 27/89",
     )
-  expect final_loads(8, "GJ, FJ, FG, EI, BF, FJ")
+  expect final_loads(8)
     == (
       "40, -, 30, -, -, 35, 60, 35, -, -, -, 20, 100, 20",
       "60, -, 50, -, -, 40, 75, 40, -, -, -, 32 1/2, 145, 32 1/2",

@@ -1,5 +1,6 @@
 import server/scenarios { becomes_true, read_file, run_command, start_command, write_file }
 import ./grid_file
+import ./playing { wins_from }
 import ./puzzle { puzzles }
 import ./samples { derby }
 
@@ -109,9 +110,7 @@ test "my grid is numbered 9, and counts wherever the eight do, until I quit" wit
 test "it isn't full time until my grids are solved too" with scenarios {
   scenarios.run(main, autostart: false, () => {
     write_file("derby.grid", derby)
-    eight = "load derby.grid, grid 1, bc, go, next, ac, go, next, cd, go, next, ef, ab, go, next, "
-      + "df, cd, be, go, next, gh, dh, fg, ab, go, next, be, ad, dg, be, go, next, "
-      + "gj, fj, fg, ei, bf, fj, go"
+    eight = "load derby.grid, grid 1, {wins_from(1)}"
     expect reply_to(eight).ends_with("Solved! Type next for another grid.")
     expect reply_to("{eight}, next, bc, go").contains("Full time!")
   })
