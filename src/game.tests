@@ -1,5 +1,5 @@
 import ./attempt { Ending }
-import ./playing { play, winning_moves, wins_from }
+import ./playing { enter, play, winning_moves, wins_from }
 import ./reading { blanks, column }
 import ./samples { loadable_puzzle, positions }
 
@@ -449,7 +449,7 @@ test "on every grid, a command that the game suggests is one that it accepts" {
     if not seen.add((round.moves.size, round.ending)) { continue }
     for typed in "{move} halftime undo look next brew".words() {
       var game = Game { number, round }
-      :say(reply) = game.respond(typed) else panic("the game ended")
+      reply = enter(edit game, typed)
       for suggestion in suggestions(reply) {
         expect is_accepted(game, suggestion)
         suggested.add(suggestion)

@@ -1,6 +1,7 @@
 import random
 import ./puzzle { puzzles }
-import ./samples { derby, full_grid, loadable_puzzle, random_puzzle }
+import ./sample_files { derby }
+import ./samples { full_grid, loadable_puzzle, random_puzzle }
 
 test "a grid is written with a row for each place and line, in the game's order" {
   expect format(Puzzle { ..puzzles[0], briefing: "Give Bray a second way in." }) == """

@@ -1,8 +1,12 @@
+import system { FakeDisk }
 import server/scenarios { becomes_true, read_file, run_command, start_command, write_file }
 import ./grid_file
 import ./playing { wins_from }
 import ./puzzle { puzzles }
-import ./samples { derby }
+import ./sample_files {
+  alike, away_day, close_call, derby, every_file, extra_time, fine_margins, five_a_side, hair_over,
+  near_miss, small_jump,
+}
 
 test "answers each line as it arrives, until quit" with scenarios {
   scenarios.run(main, autostart: false, () => {
@@ -21,6 +25,30 @@ test "begins at the grid that's named, and ends with its input" with scenarios {
     expect played.exit_code == 0
       and played.stdout.ends_with("Solved! Type next for another grid.\n")
     expect run_command("9").exit_code == 2
+  })
+}
+
+// A thorough run also damages these files and commands, and fails if the program panics.
+test "prints the welcome and then each reply, as it loads, plays and exports a file"
+    with scenarios {
+  set_time_limit(120s)
+  scenarios.run(main, autostart: false, () => {
+    file = every_file[each(0..every_file.size)]
+    contents: Text = each(file, "\u{feff}{file}".replace("\n", "\r\n"))
+    puzzle = grid_file.parse(file)
+    move = puzzle.grid.line_name(puzzle.grid.switches()[0])
+    input = "load My Grid\nhint\ngo\ndecimals\nundo\n{move}\ngo\ngrids\nexport copy\nexport copy"
+
+    write_file("My Grid", contents)
+    played = run_command("", input: input)
+    expect played.exit_code == 0 and read_file("copy") == grid_file.format(puzzle)
+
+    with Fs, Disk, FileInfo, FileControl = FakeDisk.new() {
+      playing.write_file("My Grid", contents)
+      var game = Game(1), expected = game.welcome()
+      for typed in input.lines() { expected += "\n\n{playing.enter(edit game, typed)}" }
+      expect played.stdout == "{expected}\n"
+    }
   })
 }
 
@@ -170,24 +198,7 @@ test "a grid that starts over a limit is refused in decimals or fractions" with 
 
 test "decimals last through a load, and don't change an export" with scenarios {
   scenarios.run(main, autostart: false, () => {
-    write_file(
-      "small.grid",
-      """
-        title Five-a-Side
-        briefing Little loads, and a line with nothing to carry.
-        minutes 2
-        station Ash at 1 1
-        town Bray at 2 1 uses 1 12
-        junction Cole at 1 2
-        town Dale at 3 1 uses 1 1
-        junction Elm at 1 3
-        line AB resistance 1 limit 12 closed
-        line AC resistance 4 limit 9
-        line BC resistance 3 limit 9 open
-        line BD resistance 1 limit 5
-        line CE resistance 1 limit 5
-        """,
-    )
+    write_file("small.grid", five_a_side)
     won = "decimals, load small.grid, BC, halftime"
     expect reply_to(won).contains("""
       Line  Joins      Switch  Resist.  Limit  MW before  At halftime
@@ -206,18 +217,6 @@ test "decimals last through a load, and don't change an export" with scenarios {
 
 test "a load whose nearest tenth is its limit is still over it" with scenarios {
   scenarios.run(main, autostart: false, () => {
-    // At halftime, AB carries 38 1/21 MW.
-    close_call = """
-      title Close Call
-      briefing AB is only just over its limit.
-      minutes 1
-      station Ash at 1 1
-      town Bray at 2 1 uses 20 47
-      junction Cole at 1 2
-      line AB resistance 4 limit 38 closed
-      line AC resistance 9 limit 47
-      line BC resistance 8 limit 47
-      """
     write_file("late", close_call)
     write_file("early", close_call.replace("20 47", "47 47"))
     expect reply_to("decimals, load late").contains("38   16.2    38.05 !\n")
@@ -231,23 +230,10 @@ test "a load whose nearest tenth is its limit is still over it" with scenarios {
 
 test "a load gets more places if it's just over its limit, but not at or under it" with scenarios {
   scenarios.run(main, autostart: false, () => {
-    near = """
-      title Near Miss
-      briefing AB is a shade over its limit at halftime.
-      minutes 2
-      station Ash at 1 1
-      town Bray at 2 1 uses 20 32
-      junction Cole at 1 2
-      station Deal at 3 1
-      line AB resistance 5 limit 25
-      line AC resistance 9 limit 30
-      line CB resistance 9 limit 30
-      line BD resistance 9 limit 30 open
-      """
-    write_file("near.grid", near)
-    write_file("over.grid", near.replace("20 32", "32 40"))
-    write_file("under.grid", near.replace("20 32", "14 15").replace("limit 25", "limit 11"))
-    write_file("level.grid", near.replace("20 32", "23 32").replace("limit 25", "limit 18"))
+    write_file("near.grid", near_miss)
+    write_file("over.grid", near_miss.replace("20 32", "32 40"))
+    write_file("under.grid", near_miss.replace("20 32", "14 15").replace("limit 25", "limit 11"))
+    write_file("level.grid", near_miss.replace("20 32", "23 32").replace("limit 25", "limit 18"))
     expect reply_to("decimals, load near.grid").contains("25   15.7    25.04 !\n")
     lost = reply_to("decimals, load near.grid, halftime")
     expect lost.contains("""
@@ -272,25 +258,7 @@ test "a load gets more places if it's just over its limit, but not at or under i
 
 test "a load that's a hair over its limit gets as many places as it takes" with scenarios {
   scenarios.run(main, autostart: false, () => {
-    write_file(
-      "hair.grid",
-      """
-        title A Hair Over
-        briefing AB is over its limit by very little.
-        minutes 4
-        town Bideford at 4 3 uses 1 1
-        junction Goole at 4 1
-        station Wick at 4 2
-        town Ayr at 2 3 uses 1 1
-        town Jedburgh at 2 2 uses 14 19
-        line JW resistance 1 limit 18 closed
-        line WG resistance 7 limit 2 closed
-        line BW resistance 6 limit 2
-        line AB resistance 5 limit 1 closed
-        line JA resistance 9 limit 1 closed
-        line GJ resistance 2 limit 2 closed
-        """,
-    )
+    write_file("hair.grid", hair_over)
     expect reply_to("decimals, load hair.grid").contains("""
       BW    Bideford-Wick                 6      2    1.8     2.005 !
       AB    Ayr-Bideford    closed        5      1    0.8     1.005 !
@@ -302,23 +270,7 @@ test "a load that's a hair over its limit gets as many places as it takes" with 
 
 test "a load that's put on a line instead of another never looks the same" with scenarios {
   scenarios.run(main, autostart: false, () => {
-    write_file(
-      "alike.grid",
-      """
-        title Alike
-        briefing TC makes very little difference to HK.
-        minutes 1
-        station Hexham at 2 3
-        town Kelso at 4 3 uses 4 6
-        town Truro at 1 3 uses 3 3
-        town Cole at 2 2 uses 7 8
-        line KC resistance 3 limit 3 closed
-        line HK resistance 2 limit 7 closed
-        line TH resistance 9 limit 3 closed
-        line TC resistance 2 limit 1 open
-        line HC resistance 5 limit 8 closed
-        """,
-    )
+    write_file("alike.grid", alike)
     expect reply_to("decimals, load alike.grid, close TC, halftime")
       .contains("put 8.80 MW on HK instead of 8.84, against its limit of 7.")
   })
@@ -326,25 +278,7 @@ test "a load that's put on a line instead of another never looks the same" with 
 
 test "a load that jumps never looks the same as before" with scenarios {
   scenarios.run(main, autostart: false, () => {
-    write_file(
-      "jump.grid",
-      """
-        title Small Jump
-        briefing OH rises by very little when another line trips.
-        minutes 2
-        town Goole at 3 2 uses 4 4
-        station York at 4 1
-        town Bideford at 4 2 uses 2 3
-        town Hexham at 2 3 uses 2 3
-        station Oban at 4 3
-        line YG resistance 2 limit 7 closed
-        line OH resistance 5 limit 2 closed
-        line OB resistance 6 limit 1 closed
-        line BY resistance 3 limit 4 closed
-        line BG resistance 9 limit 1 closed
-        line GH resistance 1 limit 3 closed
-        """,
-    )
+    write_file("jump.grid", small_jump)
     expect reply_to("decimals, load jump.grid, halftime")
       .contains("- OH jumps from 2.05 to 2.11 MW, over its limit of 2, and trips.")
   })
@@ -352,28 +286,7 @@ test "a load that jumps never looks the same as before" with scenarios {
 
 test "a load that was fine gets as many places as the one that it was raised to" with scenarios {
   scenarios.run(main, autostart: false, () => {
-    write_file(
-      "fine.grid",
-      """
-        title Fine Margins
-        briefing HL pushes DL a shade over its limit.
-        minutes 1
-        town Ely at 2 1 uses 4 5
-        town Jedburgh at 4 2 uses 2 2
-        town Hexham at 3 2 uses 4 5
-        town Stirling at 3 3 uses 4 4
-        town Looe at 1 2 uses 4 6
-        station Dunbar at 1 3
-        line DS resistance 8 limit 10 closed
-        line SJ resistance 8 limit 3 closed
-        line JH resistance 8 limit 2
-        line EJ resistance 8 limit 2
-        line HL resistance 7 limit 6 open
-        line DL resistance 3 limit 14
-        line SH resistance 1 limit 6 closed
-        line EL resistance 8 limit 7
-        """,
-    )
+    write_file("fine.grid", fine_margins)
     lost = reply_to("decimals, load fine.grid, close HL, halftime")
     expect lost.contains("14   11.2       14.02 !\n")
     expect lost.contains("- DL carries 14.02 MW, over its limit of 14, and trips.")
@@ -414,24 +327,7 @@ test "a missing file or a folder can't be read" with scenarios {
 
 test "lines keep their names and their order, and go is still halftime" with scenarios {
   scenarios.run(main, autostart: false, () => {
-    write_file(
-      "Away Day.grid",
-      """
-        # For the away end
-        line WO resistance 1 limit 50
-        line   GO\tresistance 1 limit 20 open
-
-        line WG resistance 4 limit 30
-        line RG resistance 1 limit 25 open
-          town Oban at 3 1 uses 20 30
-        minutes 2
-        station Wick at 1 1
-        town Goole at 3 2 uses 25 35
-        station Ripon at 4 3
-        briefing Two spare lines,   and only one of them helps.
-        title Away Day
-        """.replace("\n", "\r\n"),
-    )
+    write_file("Away Day.grid", away_day.replace("\n", "\r\n"))
     load = "LOAD  Away Day.grid "
     expect reply_to(load).starts_with("""
       === Grid 9 of 9: Away Day ===
@@ -483,43 +379,7 @@ test "a briefing is shown as it was written, and wrapped at its spaces" with sce
 test "a grid with every square taken and ten switches plays with exact loads" with scenarios {
   set_time_limit(120s)
   scenarios.run(main, autostart: false, () => {
-    write_file(
-      "big.grid",
-      """
-        title Extra Time
-        briefing Every square is taken, and there are ten switches.
-        minutes 20
-        town Jedburgh at 1 1 uses 134 179
-        town Stirling at 2 1 uses 98 140
-        town Ayr at 1 2 uses 19 21
-        town Goole at 3 1 uses 128 150
-        town Falmouth at 3 2 uses 29 32
-        station Wick at 4 1
-        station Hexham at 4 3
-        town Oban at 1 3 uses 128 132
-        town Ilkley at 3 3 uses 98 109
-        town Bideford at 2 2 uses 116 148
-        town Looe at 2 3 uses 3 4
-        junction York at 4 2
-        line GS resistance 9 limit 187 closed
-        line HY resistance 6 limit 579 closed
-        line JS resistance 7 limit 82 closed
-        line OA resistance 4 limit 32 closed
-        line LI resistance 2 limit 136
-        line FI resistance 1 limit 230 closed
-        line FY resistance 1 limit 579
-        line AB resistance 6 limit 193
-        line OL resistance 7 limit 140 closed
-        line HI resistance 8 limit 249 closed
-        line GW resistance 7 limit 337
-        line GF resistance 8 limit 14 closed
-        line LB resistance 7 limit 23
-        line BF resistance 1 limit 317 closed
-        line SB resistance 7 limit 90
-        line WY resistance 4 limit 312 closed
-        line JA resistance 9 limit 179
-        """,
-    )
+    write_file("big.grid", extra_time)
     expect reply_to("load big.grid, decimals, JS, GF, WY, HI").contains("""
       GS    Goole-Stirling     closed        9    187   89.9      147.1
       HY    Hexham-York        closed        6    579  286.4      477.9

@@ -1,17 +1,24 @@
 // Plays the game as a player would, for the other tests.
+import io
 import ./game { Game, GridNumber }
 import ./puzzle { puzzles }
 
 // Returns the reply to the last of the commands, which have commas between them.
 pub fn play(number: GridNumber, commands: Str) -> Text {
   var game = Game(number), last = ""
-  for typed in commands.split(',') {
-    :say(text) = game.respond(typed) else panic("the game ended")
-    last = text
-  }
+  for typed in commands.split(',') { last = enter(edit game, typed) }
 
   last
 }
+
+// Types one line, and returns the reply.
+pub fn enter(edit game: Game, typed: Str) -> Text {
+  :say(reply) = game.respond(typed) else panic("the game ended")
+  reply
+}
+
+// Puts a file on the test's fake disk.
+pub fn write_file(name: Str, contents: Str) { io.save("./{name}", contents) }
 
 pub table winning_moves(number: GridNumber) -> Str {
   1 => "BC"

@@ -23,20 +23,6 @@ pub fn triangle() -> Grid {
   }
 }
 
-// A grid's file. Closing BC wins.
-pub const derby = """
-  title Local Derby
-  briefing Bray needs a second way in.
-  minutes 2
-  station Ash at 1 1
-  town Bray at 2 1 uses 25 40
-  junction Cole at 1 2
-  line AB resistance 1 limit 35 closed
-  line AC resistance 1 limit 25
-  line BC resistance 2 limit 15 open
-
-  """
-
 // It may have islands, parallel lines, several stations or none.
 pub fn random_grid(seed: u32) -> Grid {
   var rng = random.new(seed)

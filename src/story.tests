@@ -1,7 +1,8 @@
 import ./grid { Line }
 import ./grid_file
 import ./puzzle { puzzles }
-import ./samples { derby, triangle }
+import ./sample_files { derby }
+import ./samples { triangle }
 
 test "tells each trip in turn, and who it leaves in the dark" {
   var grid = triangle()

@@ -2,7 +2,8 @@ import random
 import ./grid_file
 import ./puzzle { Puzzle, puzzles }
 import ./reading { are_loads, blanks }
-import ./samples { close_call_puzzle, derby, random_puzzle }
+import ./sample_files { derby }
+import ./samples { close_call_puzzle, random_puzzle }
 
 fn verdict(file: Str) -> Text {
   puzzle = grid_file.parse(file)
