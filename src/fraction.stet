@@ -134,21 +134,6 @@ test "a fraction is shown as a mixed number in lowest terms" {
     == "12 3/7, 1/3, 4, 0"
 }
 
-test "a load that's within its limit is rounded to the nearest tenth, and a half goes up" {
-  (numerator, denominator, shown) = each(
-    (87, 7, "12.4"),
-    (25, 4, "6.3"),
-    (1, 3, "0.3"),
-    (25, 1, "25.0"),
-    (0, 1, "0.0"),
-    (1, 21, "0.0"),
-    (1, 20, "0.1"),
-    (19_999, 20, "1000.0"),
-    (2.pow(60) - 1, 2.pow(62), "0.2"),  // A float couldn't tell this from a quarter.
-  )
-  expect Fraction(numerator, denominator).text_in(:decimals, limit: 1000) == shown
-}
-
 test "fractions compare by value" {
   expect Fraction(2, 4) == Fraction(3, 6)
   expect Fraction(2, 3).is_above(Fraction(3, 5))

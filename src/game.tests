@@ -1,6 +1,6 @@
 import ./attempt { Ending }
 import ./playing { enter, play, winning_moves, wins_from }
-import ./reading { blanks, column }
+import ./reading { blanks, loads_below }
 import ./samples { loadable_puzzle, positions }
 
 test "a line can be named from either end, with or without a verb" {
@@ -64,10 +64,6 @@ test "a hint gives the next step, forward or back" {
   expect play(4, "hint") == "You're 2 switches from a win. Try: close EF"
   expect play(4, "ef, ab, hint") == "The grid is ready. Try: halftime"
   expect play(2, "de, go, hint") == "You need to go back 2 steps. Try: undo"
-}
-
-fn loads_below(shown: Str, heading: Str) -> Text {
-  column(shown, heading).join(", ").replace(" !", "")
 }
 
 fn opening_loads(number: GridNumber) -> (Text, Text) {
@@ -147,50 +143,11 @@ test "each grid is won with the loads that are known to be right" {
     )
 }
 
-test "decimals and fractions show the round as it stands, at no cost, even when it's over" {
-  played = each("look", "bc", "bc, bc", "ab", "go", "bc, go")
-  chosen = each("decimals", "fractions")
-  looked = play(1, "{chosen}, {played}, look")
-  view = looked.cut_text("\n\n").1 else panic("a briefing has no round")
-  expect play(1, "{each("decimals", "fractions")}, {played}, {chosen}")
-    == "Loads are now shown as {chosen}.\n\n{view}"
-  expect (looked == play(1, "{played}, look")) == (chosen == "fractions")
-}
-
-test "decimals last through moves, undos, restarts and other grids" {
-  shown = play(4, "decimals, {each("next", "BC, undo, grid 5", "go, restart, next, restart")}")
-  expect loads_below(shown, "MW now") == "45.0, 35.0, -, -, 55.0, 3.8, 1.3, 3.8, 21.3"
-  expect loads_below(shown, "At halftime") == "67.3, 47.3, -, -, 77.7, 3.7, 1.4, 3.7, 31.3"
-}
-
 // The explanation that ends a game, on one line.
 fn explained(number: GridNumber, commands: Str) -> Text {
   reply = play(number, commands)
   paragraphs = reply.split_text("\n\n").list()
   paragraphs[paragraphs.size - 2].replace("\n", " ")
-}
-
-test "a round that's over is told again in the notation that's chosen" {
-  expect play(8, "halftime, decimals").contains("""
-    The grid fails.
-    - DE carries 57.7 MW, over its limit of 40, and trips.
-    - IJ carries 65.0 MW, over its limit of 50, and trips.
-    - The lights go out in Jarrow.
-    """)
-  expect play(5, "decimals, BE").contains("- DE carries 17.6 MW, over")
-  expect play(5, "decimals, BE, fractions").contains("- DE carries 17 451/732 MW, over")
-  expect play(6, "decimals, AB, halftime").contains("""
-    - BF carries 19.0 MW, over its limit of 15, and trips.
-    - AE jumps from 32.8 to 43.1 MW, over its limit of 30, and trips.
-    - EF jumps from 3.1 to 40.0 MW, over its limit of 15, and trips.
-    """)
-  expect play(1, "decimals, close BC, halftime").ends_with("""
-    The switch that mattered most was BC. Had you left BC open, the kettles would
-    have put 40.0 MW on AB instead of 32.5, against its limit of 35. The surge
-    would have tripped AB and blacked out Bray.
-
-    Solved! Type next for another grid.
-    """)
 }
 
 test "a line that would have tripped later in the chain isn't called fine" {

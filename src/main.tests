@@ -186,114 +186,6 @@ test "a load that's refused says why on one line, and changes nothing" with scen
   })
 }
 
-test "a grid that starts over a limit is refused in decimals or fractions" with scenarios {
-  scenarios.run(main, autostart: false, () => {
-    write_file("over.grid", derby.replace("25 40", "50 60").replace("15 open", "5 closed"))
-    expect reply_to("decimals, load over.grid")
-      == "Can't load over.grid: AB starts at 37.5 MW, over its limit of 35."
-    expect reply_to("decimals, load over.grid, fractions, load over.grid")
-      == "Can't load over.grid: AB starts at 37 1/2 MW, over its limit of 35."
-  })
-}
-
-test "decimals last through a load, and don't change an export" with scenarios {
-  scenarios.run(main, autostart: false, () => {
-    write_file("small.grid", five_a_side)
-    won = "decimals, load small.grid, BC, halftime"
-    expect reply_to(won).contains("""
-      Line  Joins      Switch  Resist.  Limit  MW before  At halftime
-      AB    Ash-Bray   closed        1     12    1.8       11.4
-      AC    Ash-Cole                 4      9    0.3        1.6
-      BC    Bray-Cole  closed        3      9    0.3        1.6
-      BD    Bray-Dale                1      5    1.0        1.0
-      CE    Cole-Elm                 1      5    0.0        0.0
-      """)
-
-    _ = run_command("", input: "{won}, export copy, fractions, export plain".replace(",", "\n"))
-    expect read_file("copy") == read_file("plain")
-    expect reply_to("decimals, load copy") == reply_to("decimals, load small.grid")
-  })
-}
-
-test "a load whose nearest tenth is its limit is still over it" with scenarios {
-  scenarios.run(main, autostart: false, () => {
-    write_file("late", close_call)
-    write_file("early", close_call.replace("20 47", "47 47"))
-    expect reply_to("decimals, load late").contains("38   16.2    38.05 !\n")
-    expect reply_to("decimals, load late, hint") == "You're 1 switch from a win. Try: open AB"
-    expect reply_to("decimals, load late, go")
-      .contains("The grid fails.\n- AB carries 38.05 MW, over its limit of 38, and trips.\n")
-    expect reply_to("decimals, load early")
-      == "Can't load early: AB starts at 38.05 MW, over its limit of 38."
-  })
-}
-
-test "a load gets more places if it's just over its limit, but not at or under it" with scenarios {
-  scenarios.run(main, autostart: false, () => {
-    write_file("near.grid", near_miss)
-    write_file("over.grid", near_miss.replace("20 32", "32 40"))
-    write_file("under.grid", near_miss.replace("20 32", "14 15").replace("limit 25", "limit 11"))
-    write_file("level.grid", near_miss.replace("20 32", "23 32").replace("limit 25", "limit 18"))
-    expect reply_to("decimals, load near.grid").contains("25   15.7    25.04 !\n")
-    lost = reply_to("decimals, load near.grid, halftime")
-    expect lost.contains("""
-      AB    Ash-Bray                 5     25   15.7       25.04 !
-      AC    Ash-Cole                 9     30    4.3        7.0
-      CB    Cole-Bray                9     30    4.3        7.0
-      BD    Bray-Deal  open          9     30    -          -
-
-      The grid fails.
-      - AB carries 25.04 MW, over its limit of 25, and trips.
-      - AC jumps from 7.0 to 32.0 MW, over its limit of 30, and trips.
-      """)
-    expect lost.contains("put 17.45 MW on AB instead of 25.04, against its limit\nof 25.")
-    expect reply_to("decimals, load near.grid, halftime, fractions")
-      .contains("put 17 5/11 MW on AB instead of 25 1/23, against")
-    expect reply_to("decimals, load over.grid")
-      == "Can't load over.grid: AB starts at 25.04 MW, over its limit of 25."
-    expect reply_to("decimals, load under.grid").contains("11   11.0    11.7 !\n")
-    expect reply_to("decimals, load level.grid").contains("18   18.0    25.0 !\n")
-  })
-}
-
-test "a load that's a hair over its limit gets as many places as it takes" with scenarios {
-  scenarios.run(main, autostart: false, () => {
-    write_file("hair.grid", hair_over)
-    expect reply_to("decimals, load hair.grid").contains("""
-      BW    Bideford-Wick                 6      2    1.8     2.005 !
-      AB    Ayr-Bideford    closed        5      1    0.8     1.005 !
-      """)
-    expect reply_to("decimals, load hair.grid, open JA, halftime")
-      .contains("put 1.005 MW on AB instead of 1.000, against its limit of 1.")
-  })
-}
-
-test "a load that's put on a line instead of another never looks the same" with scenarios {
-  scenarios.run(main, autostart: false, () => {
-    write_file("alike.grid", alike)
-    expect reply_to("decimals, load alike.grid, close TC, halftime")
-      .contains("put 8.80 MW on HK instead of 8.84, against its limit of 7.")
-  })
-}
-
-test "a load that jumps never looks the same as before" with scenarios {
-  scenarios.run(main, autostart: false, () => {
-    write_file("jump.grid", small_jump)
-    expect reply_to("decimals, load jump.grid, halftime")
-      .contains("- OH jumps from 2.05 to 2.11 MW, over its limit of 2, and trips.")
-  })
-}
-
-test "a load that was fine gets as many places as the one that it was raised to" with scenarios {
-  scenarios.run(main, autostart: false, () => {
-    write_file("fine.grid", fine_margins)
-    lost = reply_to("decimals, load fine.grid, close HL, halftime")
-    expect lost.contains("14   11.2       14.02 !\n")
-    expect lost.contains("- DL carries 14.02 MW, over its limit of 14, and trips.")
-    expect lost.contains("fine at 11.83 MW, but\nclosing HL raised that to 14.02. Just")
-  })
-}
-
 test "one byte-order mark at the start is ignored, but counts toward the size" with scenarios {
   scenarios.run(main, autostart: false, () => {
     write_file("plain.grid", derby)

@@ -31,6 +31,11 @@ pub fn column(shown: Str, heading: Str) -> List<Text> {
   rows[1..].map(row => copy row[left..if is_last { row.size } else { right }].trim())
 }
 
+// A column's loads with commas between them, and no marks for overloads.
+pub fn loads_below(shown: Str, heading: Str) -> Text {
+  column(shown, heading).join(", ").replace(" !", "")
+}
+
 // The texts are one load, or two that a sentence compares, on a line with this limit. They're mixed
 // numbers in lowest terms, or else decimals with the fewest places that don't mislead.
 pub fn are_loads(texts: [Text], loads: [Fraction], limit: Int, notation: Notation) -> Bool {

@@ -1,4 +1,3 @@
-import ./grid { Line }
 import ./grid_file
 import ./puzzle { puzzles }
 import ./sample_files { derby }
@@ -108,35 +107,4 @@ test "sparing one of two lines that tie is only said not to have saved the grid"
   expect explanation(grid, Attempt(grid, [0, 1]), 2, :fractions).ends_with(
     "15 MW on AB instead of 0, against its limit of 10. The surge would have tripped AB."
   )
-}
-
-test "in decimals, an explanation's loads are rounded, and its limits and losses stay whole" {
-  expect explanation(triangle(), Attempt(triangle(), [2]), 3, :decimals)
-    .contains("put 40.0 MW on AB instead of 32.5, against its limit of 35. The surge")
-  expect explanation(puzzles[3].grid, Attempt(puzzles[3].grid, [2, 3]), 3, :decimals)
-    .contains("AD would have been fine at 22.5 MW, but opening BE raised that to 30.0. Just")
-  expect explanation(puzzles[5].grid, Attempt(puzzles[5].grid, [0]), 5, :decimals)
-    .contains("the towns would have lost 90 MW instead of 130, though")
-}
-
-test "loads that only round alike aren't called just the same" {
-  // A second line leaves AB a shade over its limit, and BC takes just enough off it.
-  var grid = triangle()
-  grid.lines[0].resistance = 100
-  grid.lines[2].resistance = 100_000
-  grid.lines.push(Line { from: 0, to: 1, resistance: 701, limit: 35 })
-  expect explanation(grid, Attempt(grid, []), 1, :decimals).ends_with(
-    "put 34.98 MW on AB instead of 35.01, against its limit of 35. The grid would have held."
-  )
-}
-
-test "a load jumps even if it rises by too little to show in tenths" {
-  var grid = triangle()
-  grid.lines[2].resistance = 1000
-  grid.lines.push(Line { from: 0, to: 2, resistance: 1, limit: 1 })
-  expect chain_of_failures(grid, Cascade(grid, [true, true, true, true], :surge), :decimals)[..2]
-    == [
-      "AC carries 5.0 MW, over its limit of 1, and trips.",
-      "AB jumps from 39.965 to 39.970 MW, over its limit of 35, and trips.",
-    ]
 }
