@@ -3,6 +3,24 @@ import ./playing { enter, play, winning_moves, wins_from }
 import ./reading { blanks, loads_below }
 import ./samples { loadable_puzzle, positions }
 
+test "the help lists load and export" {
+  expect play(1, "help").contains("""
+    play another grid
+      load FILE          play a grid of your own
+      export FILE        write this grid to a new file, to change or to share
+      help, quit
+    """)
+}
+
+test "the help lists decimals and fractions after look" {
+  expect play(1, "decimals, help").contains("""
+    show the grid again
+      decimals           show loads as decimals, such as 12.4
+      fractions          show loads as fractions, such as 12 3/7
+      grids              list the grids
+    """)
+}
+
 test "a line can be named from either end, with or without a verb" {
   expect play(1, each("close bc", "close CB", "bc")).starts_with("You close BC.")
 }
