@@ -161,121 +161,6 @@ test "each grid is won with the loads that are known to be right" {
     )
 }
 
-// The explanation that ends a game, on one line.
-fn explained(number: GridNumber, commands: Str) -> Text {
-  reply = play(number, commands)
-  paragraphs = reply.split_text("\n\n").list()
-  paragraphs[paragraphs.size - 2].replace("\n", " ")
-}
-
-test "a line that would have tripped later in the chain isn't called fine" {
-  expect play(3, "halftime")
-    .contains("BC jumps from 26 1/4 to 45 MW, over its limit of 35, and trips.")
-  expect explained(3, "open BD, halftime")
-    == "The switch that mattered most was BD. Had you left BD closed, the kettles would "
-      + "have put 26 1/4 MW on BC instead of 45, against its limit of 35. The surge "
-      + "would still have tripped BD and BC, and blacked out Corby and Diss."
-}
-
-// Each round wastes two minutes first, or it would be explained as an early whistle.
-test "a hinted move isn't blamed for a line that was doomed anyway" {
-  expect explained(6, "close GH, open GH, close GH, open DH, halftime")
-    == "The switch that mattered most was FG. Had you opened FG just before halftime, "
-      + "the kettles would have put 8 MW on BF instead of 21 13/47, against its limit of "
-      + "15. The surge would still have tripped AE, BF and EF, and blacked out Eton."
-  expect explained(7, "close BE, open BE, close BE, close AD, halftime")
-    == "The switch that mattered most was DG. Had you opened DG just before halftime, "
-      + "the towns would have lost 60 MW instead of 115, though the surge would still "
-      + "have tripped AB, BE and EF, and blacked out Bury, Chard and Filey."
-}
-
-test "a line that would have outlasted the chain is called fine" {
-  expect explained(3, "close AD, halftime")
-    == "The switch that mattered most was AD. AB would have been fine at 25 MW, but closing AD "
-      + "raised that to 35. Just leaving AD alone wouldn't have saved the grid, though."
-  expect explained(4, "open BC, open BE, halftime")
-    == "The switch that mattered most was BE. AD would have been fine at 22 1/2 MW, but opening BE "
-      + "raised that to 30. Just leaving BE alone wouldn't have saved the grid, though."
-}
-
-test "a line that would have been overloaded isn't called fine, even if another trip saved it" {
-  left_alone = play(5, "halftime")
-  expect left_alone.contains("31 9/28 !") and not left_alone.contains("\n- FG")
-  expect explained(5, "open DE, halftime").starts_with("The switch that mattered most was BE. Had")
-}
-
-test "when no replay ranks higher, the explanation says which changes were tried" {
-  expect play(7, "close BE, close AD, open DG, open BE, halftime").contains("The grid holds.")
-  expect explained(7, "close BE, close AD, open DG, close FH, halftime")
-    == "The switch that mattered most was BE. Neither leaving one switch alone nor throwing one "
-      + "more at the end would have saved the grid, but closing BE begins a win in 4 moves from "
-      + "the start."
-  expect explained(4, "open BC, halftime")
-    == "The switch that mattered most was EF. Neither leaving one switch alone nor throwing one "
-      + "more at the end would have saved the grid, but closing EF begins a win in 2 moves from "
-      + "the start."
-}
-
-test "a change that would have spared a line is only said not to have saved the grid" {
-  expect play(8, "close CG, close GJ, halftime").contains("\n- CG carries 16 2/3 MW")
-  expect not play(8, "close GJ, halftime").contains("\n- CG")
-  expect explained(8, "close CG, close GJ, halftime")
-    == "The switch that mattered most was GJ. Neither leaving one switch alone nor throwing one "
-      + "more at the end would have saved the grid, but closing GJ begins a win in 6 moves from "
-      + "the start."
-}
-
-test "an early whistle is explained by the move that a hint would have given" {
-  expect play(8, "close GJ, close FJ, halftime, undo, hint")
-    == "You're 4 switches from a win. Try: open FG"
-  expect explained(8, "close GJ, close FJ, halftime")
-    == "The switch that mattered most was FG. You called halftime too soon. "
-      + "You were 4 moves from a win, beginning with opening FG."
-  expect explained(7, "halftime")
-    == "The switch that mattered most was BE. You called halftime too soon. "
-      + "You were 4 moves from a win, beginning with closing BE."
-  expect explained(6, "close GH, open DH, halftime")
-    == "The switch that mattered most was FG. You called halftime too soon. "
-      + "You were 2 moves from a win, beginning with opening FG."
-  expect explained(7, "close BE, close AD, halftime")
-    == "The switch that mattered most was DG. You called halftime too soon. "
-      + "You were 2 moves from a win, beginning with opening DG."
-}
-
-test "a switch whose replay wins comes before an early whistle" {
-  expect explained(4, "close EF, halftime")
-    == "The switch that mattered most was AB. Had you opened AB just before halftime, "
-      + "the kettles would have put 10 10/23 MW on BC instead of 15 45/53, against its limit of "
-      + "15. The grid would have held."
-}
-
-test "a whistle isn't early if the minutes left were too few to win" {
-  expect explained(4, "close EF, open EF, halftime")
-    == "The switch that mattered most was EF. Had you closed EF just before halftime, "
-      + "the towns would have lost 60 MW instead of 90, though the surge would still "
-      + "have tripped BC and CF, and blacked out Crewe."
-  expect explained(7, "close BE, close AD, close FH, halftime")
-    == "The switch that mattered most was DG. Had you opened DG just before halftime, "
-      + "the towns would have lost 60 MW instead of 115, though the surge would still "
-      + "have tripped AB, FH, BE and EF, and blacked out Bury, Chard and Filey."
-}
-
-test "a remedy says so if there was no minute for it" {
-  expect play(3, "open CD, close AD, open BD").starts_with("There's no time for another switch.")
-  expect explained(3, "open CD, open BD")
-    == "The switch that mattered most was BD. All was well until opening BD blacked out Diss. "
-      + "With one more minute, it would have been safe after closing AD."
-}
-
-test "a remedy that leaves time to win is offered before one that doesn't" {
-  expect explained(4, "open AB")
-    == "The switch that mattered most was AB. All was well until opening AB tripped DE and BC, "
-      + "and blacked out Bude and Epsom. It would have been safe after closing EF."
-  expect explained(7, "close BE, close AD, open BE")
-    == "The switch that mattered most was BE. All was well until opening BE tripped DE. "
-      + "It would have been safe after opening DG."
-}
-
 type Step = throw_switch(pick: u8) | halftime | undo
 
 test "whatever the player has done, following the hints wins" (

@@ -11,6 +11,7 @@ pub const every_file: List<Str> = [
   fine_margins,
   away_day,
   extra_time,
+  twins,
 ]
 
 // Closing BC wins.
@@ -190,4 +191,19 @@ pub const extra_time = """
   line SB resistance 7 limit 90
   line WY resistance 4 limit 312 closed
   line JA resistance 9 limit 179
+  """
+
+// AB and AC tie at halftime.
+pub const twins = """
+  title Twins
+  briefing Two thin lines.
+  minutes 2
+  station Ash at 2 1
+  town Bray at 1 1 uses 10 30
+  town Cole at 3 1 uses 10 30
+  station Deal at 2 2
+  line AB resistance 1 limit 10 closed
+  line AC resistance 1 limit 10 closed
+  line DB resistance 1 limit 40
+  line DC resistance 1 limit 40
   """
