@@ -7,7 +7,7 @@ import ./grid { Grid }
 import ./puzzle { Puzzle, puzzles }
 import ./reading { are_loads, blanks }
 import ./round { Round }
-import ./samples { close_call_puzzle, loadable_puzzle, positions }
+import ./samples { close_call_puzzle, loadable_puzzle, pick_switch, positions }
 import ./search { find_route }
 import ./story { explanation }
 
@@ -32,11 +32,18 @@ fn replays_of(grid: Grid, played: Attempt) -> List<Attempt> {
     + grid.switches().map(switch => Attempt(grid, (copy played.moves) + [switch]))
 }
 
+// The search keeps all of these moves, and its win has just `move_count`, counting them.
+fn search_wins_in_exactly(grid: Grid, moves: [Size], move_count: Size) -> Bool {
+  find_route(grid, moves, move_count) is some(route)
+    and route.kept == moves.size
+    and route.kept + route.rest.size == move_count
+}
+
 // Plays on to a win, which has to take just `count` more moves, beginning with this action.
 fn play_to_win(grid: Grid, moves: [Size], action: Str, count: Str) -> List<Size> {
   move_count = moves.size + (count.to_int() else panic("a win's length isn't a number"))
   opening = play_on(grid, moves, action).moves
-  expect can_win(grid, opening, move_count)
+  expect search_wins_in_exactly(grid, opening, move_count)
   route = find_route(grid, opening, move_count) else panic("a win has no route")
   opening + route.rest
 }
@@ -182,27 +189,16 @@ fn is_better(grid: Grid, replay: Attempt, played: Attempt) -> Bool {
   grid.lines_where(line => not worst.is_above(replay.peak().strain(grid, line))).is_empty()
 }
 
-fn can_win(grid: Grid, moves: [Size], move_count: Size) -> Bool {
-  find_route(grid, moves, move_count) is some(route)
-    and route.kept == moves.size
-    and route.kept + route.rest.size == move_count
-}
-
-// Of the safe plans that differ only in their order, this follows just one.
-fn explore(puzzle: Puzzle, moves: [Size], edit seen: Set<List<Size>>) {
-  is_safe = is_safe_after(puzzle.grid, moves, :first_half)
-  if is_safe and not seen.add(moves.sorted()) { return }
-  _ = expect_true_explanation(puzzle, Attempt(puzzle.grid, moves))
-  if not is_safe or moves.size == puzzle.minutes { return }
-  for switch in puzzle.grid.switches() { explore(puzzle, moves + [switch], edit seen) }
+fn expect_true_explanations(puzzle: Puzzle) {
+  for round in positions(puzzle) {
+    if round.ending is none { continue }
+    _ = expect_true_explanation(puzzle, Attempt(puzzle.grid, round.moves))
+  }
 }
 
 test "in every position, what an explanation supposes plays out as it says" {
   set_time_limit(120s)
-  for puzzle in puzzles {
-    var seen = Set<List<Size>>()
-    explore(puzzle, [], edit seen)
-  }
+  for puzzle in puzzles { expect_true_explanations(puzzle) }
 }
 
 test "an explanation is true whatever the order of the moves" (
@@ -211,10 +207,9 @@ test "an explanation is true whatever the order of the moves" (
 ) {
   set_time_limit(120s)
   puzzle = puzzles[number - 1]
-  switches = puzzle.grid.switches()
   var moves = List<Size>()
   for pick in picks {
-    played = Attempt(puzzle.grid, (copy moves) + [switches[Int(pick) % switches.size]])
+    played = Attempt(puzzle.grid, (copy moves) + [pick_switch(puzzle.grid, pick)])
     _ = expect_true_explanation(puzzle, played)
 
     // The player takes back a move that broke the grid, or that used the last minute.
@@ -256,8 +251,8 @@ fn expect_right_blame_for_surge(
       and not replays.any(replay => is_better(grid, replay, best))
   } else {
     expect blame.reason is :begins_a_win(move_count)
-      and can_win(grid, [blame.switch], move_count)
-      and can_win(grid, [], move_count)
+      and search_wins_in_exactly(grid, [blame.switch], move_count)
+      and search_wins_in_exactly(grid, [], move_count)
   }
 }
 
@@ -363,8 +358,7 @@ test "a remedy is the first that leaves time to win, or else the first that's sa
 test "explanations keep all of those rules in every position of a player's grid" (seed: u32) {
   set_time_limit(120s)
   puzzle = loadable_puzzle(seed)
-  var seen = Set<List<Size>>()
-  explore(puzzle, [], edit seen)
+  expect_true_explanations(puzzle)
   expect_right_blames(puzzle)
   expect_early_whistles_point_to_wins(puzzle)
   expect_right_remedies(puzzle)
@@ -372,6 +366,5 @@ test "explanations keep all of those rules in every position of a player's grid"
 
 test "an explanation is true in every position of a close call" (seed: u32) {
   set_time_limit(120s)
-  var seen = Set<List<Size>>()
-  explore(close_call_puzzle(seed), [], edit seen)
+  expect_true_explanations(close_call_puzzle(seed))
 }

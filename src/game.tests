@@ -1,7 +1,8 @@
 import ./attempt { Ending }
+import ./grid { Grid }
 import ./playing { enter, play, winning_moves, wins_from }
 import ./reading { blanks, loads_below }
-import ./samples { loadable_puzzle, positions }
+import ./samples { loadable_puzzle, pick_switch, positions }
 
 test "the help lists load and export" {
   expect play(1, "help").contains("""
@@ -76,12 +77,6 @@ test "an undo says what it took back, and shows the round as it was" {
   expect play(1, "bc, bc, go, undo") == "The clock goes back to just before the whistle.{before}"
   expect play(1, "ab, undo").starts_with("The clock goes back to just before your last switch.")
   expect play(1, "ab, undo") == play(1, "bc, undo")
-}
-
-test "a hint gives the next step, forward or back" {
-  expect play(4, "hint") == "You're 2 switches from a win. Try: close EF"
-  expect play(4, "ef, ab, hint") == "The grid is ready. Try: halftime"
-  expect play(2, "de, go, hint") == "You need to go back 2 steps. Try: undo"
 }
 
 fn opening_loads(number: GridNumber) -> (Text, Text) {
@@ -161,32 +156,6 @@ test "each grid is won with the loads that are known to be right" {
     )
 }
 
-type Step = throw_switch(pick: u8) | halftime | undo
-
-test "whatever the player has done, following the hints wins" (
-  number: GridNumber,
-  steps: List<Step>,
-) {
-  var game = Game(number)
-  puzzle = puzzles[number - 1]
-  switches = puzzle.grid.switches()
-  for step in steps {
-    _ = game.respond(match step {
-      :throw_switch(pick) => puzzle.grid.line_name(switches[Int(pick) % switches.size])
-      :halftime => "halftime"
-      :undo => "undo"
-    })
-  }
-
-  // At worst, the hints take back the whistle and every move, and then make as many again.
-  for _ in 0..2 * (puzzle.minutes + 1) {
-    hint = game.hint()
-    _ = game.respond(hint.cut_text("Try: ").1 else break)
-  }
-
-  expect game.round.ending == :won and game.solved.has(number)
-}
-
 type Action =
   | throw_switch(pick: u8)
   | halftime
@@ -197,6 +166,12 @@ type Action =
   | decimals
   | fractions
 
+fn Action.typed(self, grid: Grid) -> Text {
+  if self is :throw_switch(pick) { grid.line_name(pick_switch(grid, pick)) } else { "{self}" }
+}
+
+expect Action.halftime.typed(puzzles[0].grid) == "halftime"
+
 test "choosing decimals at any point changes no move, ending or hint, and can be taken back" (
   number: GridNumber,
   actions: [Action; 16],
@@ -204,18 +179,7 @@ test "choosing decimals at any point changes no move, ending or hint, and can be
   set_time_limit(120s)
   var game = Game(number), plain = Game(number)
   for action in actions {
-    switches = game.round.grid.switches()
-    typed: Text = match action {
-      :throw_switch(pick) => game.round.grid.line_name(switches[Int(pick) % switches.size])
-      :halftime => "halftime"
-      :undo => "undo"
-      :hint => "hint"
-      :restart => "restart"
-      :next => "next"
-      :decimals => "decimals"
-      :fractions => "fractions"
-    }
-
+    typed = action.typed(game.round.grid)
     reply = game.respond(typed)
     if action is not (:decimals | :fractions) {
       plain_reply = plain.respond(typed)
@@ -224,6 +188,31 @@ test "choosing decimals at any point changes no move, ending or hint, and can be
 
     expect Game { ..game, notation: :fractions } == plain
   }
+}
+
+test "a hint gives the next step, forward or back" {
+  expect play(4, "hint") == "You're 2 switches from a win. Try: close EF"
+  expect play(4, "ef, ab, hint") == "The grid is ready. Try: halftime"
+  expect play(2, "de, go, hint") == "You need to go back 2 steps. Try: undo"
+}
+
+type ActionInRound = Action where it is :throw_switch(_) | :halftime | :undo
+
+test "whatever the player has done, following the hints wins" (
+  number: GridNumber,
+  actions: List<ActionInRound>,
+) {
+  var game = Game(number)
+  puzzle = puzzles[number - 1]
+  for action in actions { _ = game.respond(action.typed(puzzle.grid)) }
+
+  // At worst, the hints take back the whistle and every move, and then make as many again.
+  for _ in 0..2 * (puzzle.minutes + 1) {
+    hint = game.hint()
+    _ = game.respond(hint.cut_text("Try: ").1 else break)
+  }
+
+  expect game.round.ending == :won and game.solved.has(number)
 }
 
 fn number_in(text: Str) -> Int { text.to_int() else panic("a hint's count isn't a number") }

@@ -39,12 +39,7 @@ test "comments, spacing and Windows line endings change nothing" {
   expect format(parse(derby.replace(" ", " \t").replace("\n", " \r\n\r\n# A note\r\n "))) == derby
 }
 
-fn mistake_in(contents: Str) -> Text {
-  _ = parse(contents) catch mistake { return "{mistake}" }
-  "none"
-}
-
-// The grid that's read, or else the mistake.
+// The grid that's read, written out again, or else the mistake.
 fn outcome(contents: Str) -> Text {
   format(parse(contents)) catch mistake { "{mistake}" }
 }
@@ -64,11 +59,11 @@ test "any other byte-order mark is a mistake in its row, unless it's in a commen
   before = each("", "\u{feff}")
   file = "# A note\n{derby}"
   for at in (if before.is_empty() { 1 } else { 0 })..=file.size {
-    mistake = mistake_in("{before}{file[..at]}\u{feff}{file[at..]}")
+    text = outcome("{before}{file[..at]}\u{feff}{file[at..]}")
     if 0 < at <= "# A note".size {
-      expect mistake == "none"
+      expect text == derby
     } else {
-      expect mistake.starts_with("row {file[..at].count("\n") + 1}: use only printable ASCII")
+      expect text.starts_with("row {file[..at].count("\n") + 1}: use only printable ASCII")
     }
   }
 }
@@ -82,11 +77,11 @@ test "of two rows that clash, the later is blamed" {
     ("junction Deal at 2 1", "Deal can't be on the same square as Bray."),
     ("line BA resistance 1 limit 1", "those places can have only one line, and they have AB."),
   )
-  expect mistake_in(derby + row) == "row 10: {advice}"
+  expect outcome(derby + row) == "row 10: {advice}"
 }
 
 test "every row is counted" {
-  expect mistake_in("\n# A note\r\n \n{derby}line AZ resistance 1 limit 1")
+  expect outcome("\n# A note\r\n \n{derby}line AZ resistance 1 limit 1")
     == "row 13: no place begins with Z, so add one or rename the line."
 }
 
@@ -98,58 +93,58 @@ test "the eleventh switch is one too many" {
 
   expect parse(format(puzzle)) == puzzle
   puzzle.grid.lines[14].switch = :open
-  expect mistake_in(format(puzzle)) == "row 30: a grid can't have more than 10 switches."
+  expect outcome(format(puzzle)) == "row 30: a grid can't have more than 10 switches."
 }
 
 test "a row that's missing is named, unless another is wrong" {
   what = each("title", "briefing", "minutes")
-  expect mistake_in(derby.replace(what, "#")) == "it has no {what}."
-  expect mistake_in(derby.replace(what, "#") + "kettle").starts_with("row 10: ")
-  expect mistake_in("") == "it has no title."
+  expect outcome(derby.replace(what, "#")) == "it has no {what}."
+  expect outcome(derby.replace(what, "#") + "kettle").starts_with("row 10: ")
+  expect outcome("") == "it has no title."
 }
 
 test "the earliest of several mistakes is reported" {
   stray = "line ZA resistance 1 limit 1\n"
-  expect mistake_in(stray + derby.replace("limit 15", "limit 0")).starts_with("row 1: ")
-  expect mistake_in(derby.replace("limit", "max") + stray).starts_with("row 7: ")
+  expect outcome(stray + derby.replace("limit 15", "limit 0")).starts_with("row 1: ")
+  expect outcome(derby.replace("limit", "max") + stray).starts_with("row 7: ")
 }
 
 test "a line isn't blamed for a mistake in its place's row" {
   place = each("junction Deal at 5 1", "juncton Deal at 3 1", "junction Deal at 1 1")
-  expect mistake_in("{derby}line BD resistance 1 limit 1\n{place}").starts_with("row 11: ")
+  expect outcome("{derby}line BD resistance 1 limit 1\n{place}").starts_with("row 11: ")
 }
 
 // "A11, AB" has a junction at 1 1 on its first row, and a line on its second.
-fn mistake_in_map(sketch: Str) -> Text {
+fn file_of(sketch: Str) -> Text {
   rows = sketch.split_text(", ").map(item => if item.size == 2 {
     "line {item} resistance 1 limit 1\n"
   } else {
     "junction {item[..1]}x at {item[1..2]} {item[2..]}\n"
   })
 
-  mistake_in(rows.join("") + "title Map\nbriefing Just a map.\nminutes 1")
+  rows.join("") + "title Map\nbriefing Just a map.\nminutes 1"
 }
 
 test "a line can't pass through a place, and the later of the two is blamed" {
-  expect mistake_in_map("A11, B41, C31, AB") == "row 4: AB can't pass through Cx."
-  expect mistake_in_map("BA, A11, C12, B13") == "row 3: BA can't pass through Cx."
-  expect mistake_in_map("A11, B41, AB, C31, D21") == "row 4: AB can't pass through Cx."
+  expect outcome(file_of("A11, B41, C31, AB")) == "row 4: AB can't pass through Cx."
+  expect outcome(file_of("BA, A11, C12, B13")) == "row 3: BA can't pass through Cx."
+  expect outcome(file_of("A11, B41, AB, C31, D21")) == "row 4: AB can't pass through Cx."
 }
 
 test "a line takes its other corner only if a place is on the first" {
-  expect mistake_in_map(each("A11, B22, C21, AB", "A11, B22, C12, AB")) == "none"
-  expect mistake_in_map("A11, B22, C21, D12, AB") == "row 5: AB can't pass through Dx."
-  expect mistake_in_map("A11, B33, C21, AB") == "row 4: AB can't pass through Cx."
-  expect mistake_in_map("A11, B33, C32, AB") == "row 4: AB can't pass through Cx."
-  expect mistake_in_map("A11, B33, C21, BA") == "none"
+  expect parse(file_of(each("A11, B22, C21, AB", "A11, B22, C12, AB"))) succeeds
+  expect outcome(file_of("A11, B22, C21, D12, AB")) == "row 5: AB can't pass through Dx."
+  expect outcome(file_of("A11, B33, C21, AB")) == "row 4: AB can't pass through Cx."
+  expect outcome(file_of("A11, B33, C32, AB")) == "row 4: AB can't pass through Cx."
+  expect parse(file_of("A11, B33, C21, BA")) succeeds
 }
 
 test "lines can't cross, run together or turn at the same corner" {
-  expect mistake_in_map("AB, CD, A12, B32, C21, D23")
+  expect outcome(file_of("AB, CD, A12, B32, C21, D23"))
     == "row 2: CD can't share the square at 2 2 with AB."
-  expect mistake_in_map("A11, B41, C32, AB, AC")
+  expect outcome(file_of("A11, B41, C32, AB, AC"))
     == "row 5: AC can't share the square at 2 1 with AB."
-  expect mistake_in_map("A12, B21, C32, D23, AB, CD")
+  expect outcome(file_of("A12, B21, C32, D23, AB, CD"))
     == "row 6: CD can't share the square at 2 2 with AB."
-  expect mistake_in_map("A12, B21, C32, D23, AB, DC") == "none"
+  expect parse(file_of("A12, B21, C32, D23, AB, DC")) succeeds
 }

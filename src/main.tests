@@ -1,11 +1,8 @@
 import system { FakeDisk }
 import server/scenarios { becomes_true, read_file, run_command, start_command, write_file }
 import ./grid_file
-import ./playing { wins_from }
-import ./sample_files {
-  alike, away_day, close_call, derby, every_file, extra_time, fine_margins, five_a_side, hair_over,
-  near_miss, small_jump,
-}
+import ./playing
+import ./sample_files { every_file }
 
 test "answers each line as it arrives, until quit" with scenarios {
   scenarios.run(main, autostart: false, () => {

@@ -158,11 +158,15 @@ pub fn close_call_puzzle(seed: u32) -> Puzzle {
   }
 }
 
+pub fn pick_switch(grid: Grid, pick: u8) -> Size {
+  switches = grid.switches()
+  switches[Int(pick) % switches.size]
+}
+
 // Up to four moves, on the switches that these numbers pick.
 pub fn pick_moves(grid: Grid, picks: [u8]) -> List<Size> {
-  switches = grid.switches()
-  if switches.is_empty() { return [] }
-  picks.first_items(4).map(pick => switches[Int(pick) % switches.size])
+  if grid.switches().is_empty() { return [] }
+  picks.first_items(4).map(pick => pick_switch(grid, pick))
 }
 
 // Every round that a puzzle can reach, in play or ended. Of the safe plans that differ only in
