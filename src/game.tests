@@ -36,6 +36,9 @@ test "a command that's refused says why, and changes nothing" {
   (typed, reply) = each(
     ("open ac", "That line has no switch. The switches are on AB and BC."),
     ("open é", "There's no such line. The switches are on AB and BC."),
+    ("close ZZ", "There's no such line. The switches are on AB and BC."),
+    ("close AC", "AC is closed already."),
+    ("open cb", "CB is open already."),
     ("open bc", "BC is open already."),
     ("close ab", "AB is closed already."),
     ("undo", "There's nothing to undo."),
@@ -58,6 +61,12 @@ test "time runs out, and a restart gives it back" {
   expect play(1, "bc, bc, restart") == play(1, "look")
 }
 
+test "a move that's refused after the whistle, or for lack of time, leaves nothing to undo" {
+  played = "CB, BC, BC, halftime, BC"
+  expect play(1, played) == "This round is over. Type undo, restart or next."
+  expect play(1, "{played}, undo, undo") == play(1, "BC, BC, undo")
+}
+
 test "only a win marks a grid as solved" {
   expect play(1, "bc, go, next, go, grids").starts_with("1. A Friendly (solved)\n2. Own Goal\n")
 }
@@ -70,6 +79,13 @@ test "it's full time only once every grid is solved" {
   all_but_first = wins_from(2)
   expect play(2, all_but_first).ends_with("Solved! Type grids to see what's left.")
   expect play(2, "{all_but_first}, grid 1, bc, go").contains("Full time!")
+}
+
+test "at full time, the last round is over and every grid is listed as solved" {
+  won = wins_from(1)
+  expect play(1, won).ends_with("Full time! You've solved every grid, and nobody noticed a thing.")
+  expect play(1, "{won}, go") == "This round is over. Type undo, restart or grids."
+  expect play(1, "{won}, grids").count(" (solved)") == 8
 }
 
 test "an undo says what it took back, and shows the round as it was" {
@@ -194,6 +210,9 @@ test "a hint gives the next step, forward or back" {
   expect play(4, "hint") == "You're 2 switches from a win. Try: close EF"
   expect play(4, "ef, ab, hint") == "The grid is ready. Try: halftime"
   expect play(2, "de, go, hint") == "You need to go back 2 steps. Try: undo"
+  expect play(2, "de, go, undo, hint") == "You need to go back 1 step. Try: undo"
+  expect play(2, "de, go, undo, undo, ac, hint") == "The grid is ready. Try: halftime"
+  expect play(2, "de, go, undo, undo, ac, go, hint") == "You've solved this one. Put the kettle on."
 }
 
 type ActionInRound = Action where it is :throw_switch(_) | :halftime | :undo

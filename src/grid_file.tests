@@ -68,6 +68,16 @@ test "any other byte-order mark is a mistake in its row, unless it's in a commen
   }
 }
 
+test "a row that's wrong in itself is named, along with what to correct" {
+  (right, wrong, mistake) = each(
+    ("minutes 2", "minutes 21", "row 3: the minutes must be a whole number from 1 to 20."),
+    ("Ash at", "Ash", `row 4: write it like "station Ash at 1 1".`),
+    ("25 40", "40 25", "row 5: a town must use at least as much at halftime as it does now."),
+    ("open", "ajar", "row 9: after the limit, write open, closed or nothing."),
+  )
+  expect outcome(derby.replace(right, wrong)) == mistake
+}
+
 test "of two rows that clash, the later is blamed" {
   (row, advice) = each(
     ("title Local Derby", "give the title only once."),
@@ -101,17 +111,22 @@ test "a row that's missing is named, unless another is wrong" {
   expect outcome(derby.replace(what, "#")) == "it has no {what}."
   expect outcome(derby.replace(what, "#") + "kettle").starts_with("row 10: ")
   expect outcome("") == "it has no title."
+  expect outcome(derby.replace("briefing", "#").replace("minutes", "#")) == "it has no briefing."
+  expect outcome("# {derby}minutes 3") == "row 10: give the minutes only once."
 }
 
 test "the earliest of several mistakes is reported" {
   stray = "line ZA resistance 1 limit 1\n"
-  expect outcome(stray + derby.replace("limit 15", "limit 0")).starts_with("row 1: ")
+  expect outcome(stray + derby.replace("limit 15", "limit 0"))
+    == "row 1: no place begins with Z, so add one or rename the line."
   expect outcome(derby.replace("limit", "max") + stray).starts_with("row 7: ")
 }
 
 test "a line isn't blamed for a mistake in its place's row" {
   place = each("junction Deal at 5 1", "juncton Deal at 3 1", "junction Deal at 1 1")
   expect outcome("{derby}line BD resistance 1 limit 1\n{place}").starts_with("row 11: ")
+  expect outcome("{derby}line BD resistance 1 limit 5\nstation Deal at 2 1")
+    == "row 11: Deal can't be on the same square as Bray."
 }
 
 // "A11, AB" has a junction at 1 1 on its first row, and a line on its second.
@@ -129,6 +144,8 @@ test "a line can't pass through a place, and the later of the two is blamed" {
   expect outcome(file_of("A11, B41, C31, AB")) == "row 4: AB can't pass through Cx."
   expect outcome(file_of("BA, A11, C12, B13")) == "row 3: BA can't pass through Cx."
   expect outcome(file_of("A11, B41, AB, C31, D21")) == "row 4: AB can't pass through Cx."
+  expect outcome("{derby}station Deal at 4 1\nline BD resistance 1 limit 5\njunction Ely at 3 1")
+    == "row 12: BD can't pass through Ely."
 }
 
 test "a line takes its other corner only if a place is on the first" {
@@ -147,4 +164,6 @@ test "lines can't cross, run together or turn at the same corner" {
   expect outcome(file_of("A12, B21, C32, D23, AB, CD"))
     == "row 6: CD can't share the square at 2 2 with AB."
   expect parse(file_of("A12, B21, C32, D23, AB, DC")) succeeds
+  expect outcome(derby.replace("BC", "CB") + "station Deal at 2 3\nline BD resistance 1 limit 5")
+    == "row 11: BD can't share the square at 2 2 with CB."
 }

@@ -8,7 +8,8 @@ import ./playing { play, write_file }
 import ./puzzle { puzzles }
 import ./reading { are_loads, loads_below }
 import ./sample_files {
-  alike, close_call, derby, fine_margins, five_a_side, hair_over, near_miss, small_jump,
+  alike, close_call, derby, fine_margins, five_a_side, great_and_small, hair_over, near_miss,
+  small_jump,
 }
 import ./samples { triangle }
 import ./story { chain_of_failures, explanation }
@@ -130,6 +131,14 @@ test "in decimals, an explanation's loads are rounded, and its limits and losses
     .contains("AD would have been fine at 22.5 MW, but opening BE raised that to 30.0. Just")
   expect explanation(puzzles[5].grid, Attempt(puzzles[5].grid, [0]), 5, :decimals)
     .contains("the towns would have lost 90 MW instead of 130, though")
+}
+
+test "a sentence gives a load of four digits in full" {
+  write_file("wide.grid", great_and_small)
+  lost = "load wide.grid, decimals, halftime"
+  expect play(1, lost).contains("- AB carries 1400.0 MW, over its limit of 999, and trips.")
+  expect play(1, lost).contains("put 700.0 MW on AB instead of 1400.0, against")
+  expect play(1, "{lost}, fractions").contains("put 700 MW on AB instead of 1400, against")
 }
 
 test "a grid that starts over a limit is refused in decimals or fractions" {

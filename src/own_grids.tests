@@ -126,6 +126,7 @@ test "lines keep their names and their order, and go is still halftime" {
 test "a briefing is shown as it was written, and wrapped at its spaces" {
   shown = each(
     "On/off: Bray needs ~40 MW, or 37 1/2 ~ 50%.",
+    "On/off: Bray needs ~40 MW, and 1/2 of it could come from Deal.",
     "{"a/b ".repeat(19)}a/b\na/b",
     "See\n{"x".repeat(290)}\nnow",
   )

@@ -1,4 +1,4 @@
-// Grid files for the other tests. Each briefing says what's special about its grid.
+// Grid files for the other tests. A comment or the briefing says what's special about each.
 
 pub const every_file: List<Str> = [
   derby,
@@ -12,6 +12,8 @@ pub const every_file: List<Str> = [
   away_day,
   extra_time,
   twins,
+  one_to_spare,
+  great_and_small,
 ]
 
 // Closing BC wins.
@@ -206,4 +208,38 @@ pub const twins = """
   line AC resistance 1 limit 10 closed
   line DB resistance 1 limit 40
   line DC resistance 1 limit 40
+  """
+
+// Either BC or BD wins, and neither changes the load on DE, the busiest line.
+pub const one_to_spare = """
+  title One to Spare
+  briefing On/off: Bray needs ~40 MW, and 1/2 of it could come from Deal.
+  minutes 2
+  station Ash at 1 1
+  town Bray at 2 1 uses 25 40
+  junction Cole at 1 2
+  line AB resistance 1 limit 35 closed
+  line AC resistance 1 limit 25
+  line BC resistance 2 limit 15 open
+  station Deal at 3 1
+  town Ely at 4 1 uses 10 20
+  line BD resistance 1 limit 35 open
+  line DE resistance 1 limit 20
+  """
+
+pub const great_and_small = """
+  title Great and Small
+  briefing One load has four digits, and another is under 1 MW.
+  minutes 1
+  station Ash at 1 1
+  town Bray at 2 1 uses 400 700
+  town Cole at 3 1 uses 400 700
+  station Deal at 4 1
+  town Ely at 1 2 uses 1 2
+  station Fleet at 1 3
+  line AB resistance 1 limit 999
+  line BC resistance 1 limit 999
+  line CD resistance 1 limit 999 open
+  line AE resistance 1 limit 5
+  line EF resistance 2 limit 5
   """

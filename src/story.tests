@@ -4,7 +4,7 @@ import ./game { GridNumber }
 import ./grid_file
 import ./playing { play, write_file }
 import ./puzzle { Puzzle }
-import ./sample_files { derby, twins }
+import ./sample_files { derby, one_to_spare, twins }
 import ./samples { triangle }
 
 with Fs, Disk, FileInfo, FileControl = FakeDisk.new()
@@ -87,6 +87,14 @@ test "a win with a switch to spare admits that the grid would have held without 
   expect explained(1, "load spare, close BC, close BD, halftime")
     == "The switch that mattered most was BD. Had you left BD open, the kettles would have put "
       + "30 MW on AB instead of 17 1/7, against its limit of 35. The grid would have held."
+}
+
+test "a load that the switch made no difference to is just the same, in either notation" {
+  write_file("spare", one_to_spare)
+  (notation, load) = each(("fractions", "20"), ("decimals", "20.0"))
+  expect explained(1, "load spare, BC, BD, halftime, {notation}")
+    == "The switch that mattered most was BC. Had you left BC open, the kettles would have put "
+      + "{load} MW on DE just the same, against its limit of 20. The grid would have held."
 }
 
 test "explains how connecting a line overloaded one that was fine" {
