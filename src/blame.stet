@@ -11,15 +11,31 @@ pub data Blame { switch: Size, reason: Reason }
 pub type Reason =
   // Throwing it broke the grid. It would have been safe just after throwing this other switch.
   | broke_the_grid(safe_after: Size?)
-  // The replay either leaves it alone throughout, or throws it once more at the end.
-  | changes_the_ending(replay: Attempt)
+  // The replay shows how much it mattered. That may end the same way as the attempt did.
+  | shown_by(replay: Replay)
   // There was still time to win, and the shortest way from there begins with it.
   | whistled_too_soon(move_count: Size)
   // The first line to trip is fine in the replay that leaves this switch alone, though that loses
   // too.
-  | backfired(replay: Attempt)
+  | backfired(replayed: Attempt)
   // No replay was any better, but the shortest win from the start begins with it.
   | begins_a_win(move_count: Size)
+
+pub type Change = left_alone | thrown_at_the_end
+
+// The player's moves, played again with one change to one switch.
+pub data Replay { switch: Size, change: Change, attempt: Attempt }
+
+fn Replay.new(grid: Grid, moves: [Size], switch: Size, change: Change) -> Replay {
+  plan = match change {
+    :left_alone => leaving_alone(moves, switch)
+    :thrown_at_the_end => moves + [switch]
+  }
+
+  Replay { switch, change, attempt: Attempt(grid, plan) }
+}
+
+fn Replay.into_blame(take self) -> Blame { Blame { switch: @switch, reason: :shown_by(self) } }
 
 // The grid must need a change, and be winnable within `minutes` moves.
 pub fn Blame.new(grid: Grid, attempt: Attempt, minutes: Size) -> Blame {
@@ -44,9 +60,12 @@ pub fn Blame.new(grid: Grid, attempt: Attempt, minutes: Size) -> Blame {
   }
 
   // Any other replay differs from the player's plan in just the switch that's named.
-  claim if result.reason is :changes_the_ending(replay) {
-    replay == Attempt(grid, leaving_alone(attempt.moves, result.switch))
-      or replay == Attempt(grid, attempt.moves + [result.switch])
+  claim if result.reason is :shown_by(replay) {
+    replay.switch == result.switch
+      and replay.attempt == match replay.change {
+        :left_alone => Attempt(grid, leaving_alone(attempt.moves, result.switch))
+        :thrown_at_the_end => Attempt(grid, attempt.moves + [result.switch])
+      }
   }
 
   // If the search can still win from where the surge was lost, the player is pointed to a win.
@@ -54,9 +73,9 @@ pub fn Blame.new(grid: Grid, attempt: Attempt, minutes: Size) -> Blame {
       and not is_safe_after(grid, attempt.moves, :surge)
       and shortest_finish(grid, attempt.moves, minutes) is not none {
     result.reason is :whistled_too_soon(_)
-      or (result.reason is :changes_the_ending(replay)
-        and replay.ending == :won
-        and replay.moves.size <= minutes)
+      or (result.reason is :shown_by(replay)
+        and replay.attempt.ending == :won
+        and replay.attempt.moves.size <= minutes)
   }
 
   // A whistle is too soon only if that many more moves, beginning with that switch, win in time.
@@ -69,10 +88,7 @@ pub fn Blame.new(grid: Grid, attempt: Attempt, minutes: Size) -> Blame {
 
   // The player is sent back to the start only if no replay of either kind would have won.
   claim if result.reason is :begins_a_win(_) {
-    every switch in grid.switches() {
-      Attempt(grid, leaving_alone(attempt.moves, switch)).ending != :won
-        and Attempt(grid, attempt.moves + [switch]).ending != :won
-    }
+    no_replay_wins(grid, attempt.moves, grid.switches())
   }
 
   // A failure before halftime is put down to the last move, and any remedy is safe at both steps.
@@ -102,70 +118,64 @@ pub fn Blame.new(grid: Grid, attempt: Attempt, minutes: Size) -> Blame {
   claim if result.reason is :broke_the_grid(some(other)) { grid.lines[other].switch != :fixed }
 
   match attempt.ending {
-    :won => most_needed(grid, attempt)
-    :failed_in_surge => {
-      missed = most_missed(grid, attempt)
-      if missed is some(blame)
-          and blame.reason is :changes_the_ending(replay)
-          and replay.ending == :won {
-        return blame
-      }
-
-      next_of_a_win(grid, attempt.moves, minutes)
-        else backfire(grid, attempt)
-        else missed
-        else first_of_a_win(grid, minutes)
-    }
+    :won => worst_replay(grid, attempt.moves).into_blame()
+    :failed_in_surge => blame_for_surge(grid, attempt, minutes)
     :failed_at_switch => last_thrown(grid, attempt.moves, minutes)
   }
 }
 
-// The player's switch whose replay ends worst.
-fn most_needed(grid: Grid, attempt: Attempt) -> Blame {
-  claim attempt.moves.has(result.switch)
-  claim result.reason is :changes_the_ending(replay)
-    and replay == Attempt(grid, leaving_alone(attempt.moves, result.switch))
+// This follows the order of preference in NOTES.md.
+fn blame_for_surge(grid: Grid, attempt: Attempt, minutes: Size) -> Blame {
+  best = best_replay(grid, attempt)
+  if best is some(replay) and replay.attempt.ending == :won { return replay.into_blame() }
 
-  var switch = attempt.moves[0], worst = Attempt(grid, leaving_alone(attempt.moves, switch))
-  for other in attempt.moves[1..] {
-    replayed = Attempt(grid, leaving_alone(attempt.moves, other))
-    if is_worse(grid, replayed, worst) {
-      switch = other
-      worst = replayed
-    }
-  }
-
-  Blame { switch, reason: :changes_the_ending(worst) }
+  next_of_a_win(grid, attempt.moves, minutes)
+    else backfire(grid, attempt)
+    else best?.into_blame()
+    else first_of_a_win(grid, minutes)
 }
 
-// The switch whose replay ends best, if that's better than what happened.
-fn most_missed(grid: Grid, attempt: Attempt) -> Blame? {
+// The worst of the replays that leave one of the player's switches alone.
+fn worst_replay(grid: Grid, moves: [Size]) -> Replay {
+  claim moves.has(result.switch)
+  claim result.change == :left_alone
+    and result.attempt == Attempt(grid, leaving_alone(moves, result.switch))
+
+  var worst = Replay(grid, moves, moves[0], :left_alone)
+  for switch in moves[1..] {
+    replay = Replay(grid, moves, switch, :left_alone)
+    if is_worse(grid, replay.attempt, worst.attempt) { worst = replay }
+  }
+
+  worst
+}
+
+// The best replay of either kind, if that's better than what happened.
+fn best_replay(grid: Grid, attempt: Attempt) -> Replay? {
   claim if result is none and attempt.ending != :won {
-    every other in grid.switches() {
-      Attempt(grid, leaving_alone(attempt.moves, other)).ending != :won
-        and Attempt(grid, attempt.moves + [other]).ending != :won
+    no_replay_wins(grid, attempt.moves, grid.switches())
+  }
+
+  var best: Replay? = none
+  for at, switch in grid.switches() {
+    invariant if best is none and attempt.ending != :won {
+      no_replay_wins(grid, attempt.moves, grid.switches()[..at])
+    }
+
+    for change in Change.all {
+      replay = Replay(grid, attempt.moves, switch, change)
+      if is_worse(grid, best?.attempt else attempt, replay.attempt) { best = replay }
     }
   }
 
-  var switch: Size? = none, best = attempt
-  for at, other in grid.switches() {
-    invariant if switch is none and attempt.ending != :won {
-      best.ending == attempt.ending and every tried in grid.switches()[..at] {
-        Attempt(grid, leaving_alone(attempt.moves, tried)).ending != :won
-          and Attempt(grid, attempt.moves + [tried]).ending != :won
-      }
-    }
+  best
+}
 
-    for plan in [leaving_alone(attempt.moves, other), (copy attempt.moves) + [other]] {
-      replayed = Attempt(grid, plan)
-      if is_worse(grid, best, replayed) {
-        switch = other
-        best = replayed
-      }
-    }
+spec fn no_replay_wins(grid: Grid, moves: [Size], switches: [Size]) -> Bool {
+  every switch in switches {
+    Attempt(grid, leaving_alone(moves, switch)).ending != :won
+      and Attempt(grid, moves + [switch]).ending != :won
   }
-
-  Blame { switch: try switch, reason: :changes_the_ending(best) }
 }
 
 // The move that a hint would give, if there's still time to win after these.

@@ -4,7 +4,8 @@ import ./samples { triangle }
 test "a win is credited to the switch that was needed, and not one that was fiddled with" {
   grid = triangle()
   blame = Blame(grid, Attempt(grid, [2, 0, 0]), 3)
-  expect blame == Blame { switch: 2, reason: :changes_the_ending(Attempt(grid, [0, 0])) }
+  replay = Replay { switch: 2, change: :left_alone, attempt: Attempt(grid, [0, 0]) }
+  expect blame == Blame { switch: 2, reason: :shown_by(replay) }
 }
 
 test "a loss is put down to the switch that would have won" {
@@ -13,7 +14,7 @@ test "a loss is put down to the switch that would have won" {
     route = find_route(grid, [], puzzle.minutes) else panic("a grid can't be won")
     blame = Blame(grid, Attempt(grid, route.rest[..route.rest.size - 1]), puzzle.minutes)
     expect blame.switch == route.rest.last()
-    expect blame.reason is :changes_the_ending(replayed) and replayed.ending == :won
+    expect blame.reason is :shown_by(replay) and replay.attempt.ending == :won
   }
 }
 

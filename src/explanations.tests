@@ -247,8 +247,8 @@ fn expect_right_blame_for_surge(
     expect blame.reason is :backfired(_)
     expect blame.switch == played.moves.last_where(switch => has_backfired(grid, played, switch))
   } else if replays.any(replay => is_better(grid, replay, played)) {
-    expect blame.reason is :changes_the_ending(best)
-      and not replays.any(replay => is_better(grid, replay, best))
+    expect blame.reason is :shown_by(best)
+      and not replays.any(replay => is_better(grid, replay, best.attempt))
   } else {
     expect blame.reason is :begins_a_win(move_count)
       and search_wins_in_exactly(grid, [blame.switch], move_count)

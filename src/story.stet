@@ -1,6 +1,6 @@
 // Says in words what happened to a grid.
 import ./attempt { Attempt }
-import ./blame { Blame }
+import ./blame { Blame, Replay }
 import ./cascade { Cascade }
 import ./fraction { Notation, compared_in }
 import ./grid { Grid, Place }
@@ -36,12 +36,12 @@ pub fn explanation(grid: Grid, attempt: Attempt, minutes: Size, notation: Notati
   blame = Blame(grid, attempt, minutes)
   why = match blame.reason {
     :broke_the_grid(safe_after) => explain_break(grid, attempt, safe_after, minutes)
-    :changes_the_ending(replay) =>
-      explain_replay(grid, attempt, blame.switch, replay, minutes, notation)
+    :shown_by(replay) =>
+      "{supposition(grid, replay, minutes)}, {consequence(grid, attempt, replay.attempt, notation)}"
     :whistled_too_soon(move_count) =>
       "You called halftime too soon. You were {move_count.with_noun("move", "moves")} from a win, "
         + "beginning with {doing(grid, attempt.moves, blame.switch)}."
-    :backfired(replay) => explain_backfire(grid, attempt, blame.switch, replay, notation)
+    :backfired(replayed) => explain_backfire(grid, attempt, blame.switch, replayed, notation)
     :begins_a_win(move_count) =>
       "Neither leaving one switch alone nor throwing one more at the end "
         + "would have saved the grid, but {doing(grid, [], blame.switch)} "
@@ -63,66 +63,72 @@ fn explain_backfire(
   grid: Grid,
   attempt: Attempt,
   switch: Size,
-  replay: Attempt,
+  replayed: Attempt,
   notation: Notation,
 ) -> Text {
   line = attempt.peak().busiest_line(grid)
   limit = grid.lines[line].limit
-  (fine, raised) = compared_in(notation, replay.peak().load(line), attempt.peak().load(line), limit)
+  (fine, raised) =
+    compared_in(notation, replayed.peak().load(line), attempt.peak().load(line), limit)
   "{grid.line_name(line)} would have been fine at {fine} MW, "
     + "but {doing(grid, [], switch)} raised that to {raised}. "
     + "Just leaving {grid.line_name(switch)} alone wouldn't have saved the grid, though."
 }
 
-fn explain_replay(
-  grid: Grid,
-  attempt: Attempt,
-  switch: Size,
-  replay: Attempt,
-  minutes: Size,
-  notation: Notation,
-) -> Text {
-  name = grid.line_name(switch)
-  is_closed = grid.closed_after(replay.moves)[switch]
-  supposing = if not replay.moves.has(switch) {
-    "Had you left {name} {if is_closed { "closed" } else { "open" }}"
-  } else {
-    timing = if replay.moves.size > minutes {
-      "with one more minute"
-    } else {
-      "just before halftime"
+// What a replay does differently, as in "Had you left AB open".
+fn supposition(grid: Grid, replay: Replay, minutes: Size) -> Text {
+  name = grid.line_name(replay.switch)
+  moves = replay.attempt.moves
+  is_closed = grid.closed_after(moves)[replay.switch]
+  match replay.change {
+    :left_alone => "Had you left {name} {if is_closed { "closed" } else { "open" }}"
+    :thrown_at_the_end => {
+      timing = if moves.size > minutes { "with one more minute" } else { "just before halftime" }
+      "Had you {if is_closed { "closed" } else { "opened" }} {name} {timing}"
     }
-
-    "Had you {if is_closed { "closed" } else { "opened" }} {name} {timing}"
   }
+}
 
-  if replay.ending == :failed_at_switch {
-    return "{supposing}, {doing_last(grid, replay)} would have {damage(grid, replay.cascade)}."
+// What would have come of it, which finishes the supposition's sentence.
+fn consequence(grid: Grid, attempt: Attempt, replayed: Attempt, notation: Notation) -> Text {
+  match replayed.ending {
+    :failed_at_switch => broken_grid(grid, replayed)
+    :failed_in_surge if replayed.cascade.shortfall(grid) < attempt.cascade.shortfall(grid) =>
+      smaller_blackout(grid, attempt, replayed)
+    :failed_in_surge | :won => compared_loads(grid, attempt, replayed, notation)
   }
+}
 
-  lost = attempt.cascade.shortfall(grid)
-  replayed_lost = replay.cascade.shortfall(grid)
-  if replay.ending != :won and replayed_lost < lost {
-    return "{supposing}, the towns would have lost {replayed_lost} MW instead of {lost}, "
-      + "though the surge would still have {damage(grid, replay.cascade)}."
-  }
+fn broken_grid(grid: Grid, replayed: Attempt) -> Text {
+  "{doing_last(grid, replayed)} would have {damage(grid, replayed.cascade)}."
+}
 
-  // The line to watch is the first to trip in the worse of the two.
-  worse = if attempt.ending == :won { replay } else { attempt }
+fn smaller_blackout(grid: Grid, attempt: Attempt, replayed: Attempt) -> Text {
+  "the towns would have lost {replayed.cascade.shortfall(grid)} MW "
+    + "instead of {attempt.cascade.shortfall(grid)}, "
+    + "though the surge would still have {damage(grid, replayed.cascade)}."
+}
+
+fn compared_loads(grid: Grid, attempt: Attempt, replayed: Attempt, notation: Notation) -> Text {
+  // The line to watch is the busiest in the worse of the two.
+  worse = if attempt.ending == :won { replayed } else { attempt }
   line = worse.peak().busiest_line(grid)
-  outcome = if replay.ending == :won {
-    "The grid would have held."
-  } else {
-    "The surge would {if attempt.ending == :won { "" } else { "still " }}have {damage(grid, replay.cascade)}."
-  }
-
   load = attempt.peak().load(line)
-  replayed_load = replay.peak().load(line)
+  replayed_load = replayed.peak().load(line)
   limit = grid.lines[line].limit
   (supposed, actual) = compared_in(notation, replayed_load, load, limit)
   comparison = if load == replayed_load { "just the same" } else { "instead of {actual}" }
-  "{supposing}, the kettles would have put {supposed} MW "
-    + "on {grid.line_name(line)} {comparison}, against its limit of {limit}. {outcome}"
+
+  outcome = if replayed.ending == :won {
+    "The grid would have held."
+  } else if attempt.ending == :won {
+    "The surge would have {damage(grid, replayed.cascade)}."
+  } else {
+    "The surge would still have {damage(grid, replayed.cascade)}."
+  }
+
+  "the kettles would have put {supposed} MW on {grid.line_name(line)} {comparison}, "
+    + "against its limit of {limit}. {outcome}"
 }
 
 // What throwing the switch does after these moves, as in "opening AB".
