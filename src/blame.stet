@@ -26,92 +26,22 @@ pub type Change = left_alone | thrown_at_the_end
 // The player's moves, played again with one change to one switch.
 pub data Replay { switch: Size, change: Change, attempt: Attempt }
 
-fn Replay.new(grid: Grid, moves: [Size], switch: Size, change: Change) -> Replay {
-  plan = match change {
-    :left_alone => leaving_alone(moves, switch)
-    :thrown_at_the_end => moves + [switch]
-  }
-
-  Replay { switch, change, attempt: Attempt(grid, plan) }
-}
-
-fn Replay.into_blame(take self) -> Blame { Blame { switch: @switch, reason: :shown_by(self) } }
-
 // The grid must need a change, and be winnable within `minutes` moves.
 pub fn Blame.new(grid: Grid, attempt: Attempt, minutes: Size) -> Blame {
   require attempt.moves.size <= minutes
 
-  // A switch that backfired is one that the player threw. Without it they'd still have reached the
-  // surge, and lost there.
-  claim if result.reason is :backfired(replay) {
-    attempt.moves.has(result.switch)
-      and replay == Attempt(grid, leaving_alone(attempt.moves, result.switch))
-      and attempt.ending == :failed_in_surge
-      and replay.ending == :failed_in_surge
+  // The reason is true of the attempt. The end of this file says what that means for each kind.
+  claim match result.reason {
+    :broke_the_grid(remedy) => is_true_break(grid, attempt.moves, minutes, result.switch, remedy)
+    :shown_by(replay) =>
+      replay.switch == result.switch and is_true_replay(grid, attempt.moves, replay)
+    :whistled_too_soon(count) => was_too_soon(grid, attempt, minutes, result.switch, count)
+    :backfired(replayed) => is_true_backfire(grid, attempt, result.switch, replayed)
+    :begins_a_win(_) => no_replay_wins(grid, attempt.moves, grid.switches())
   }
 
-  // The line that would have been fine is closed and within its limit as the kettles go on in that
-  // replay, and never trips.
-  claim if result.reason is :backfired(replay) {
-    line = attempt.peak().busiest_line(grid)
-    replay.peak().period == :surge
-      and not is_over_limit(grid, replay.peak(), line)
-      and is_closed_throughout(replay.cascade, line)
-  }
-
-  // Any other replay differs from the player's plan in just the switch that's named.
-  claim if result.reason is :shown_by(replay) {
-    replay.switch == result.switch
-      and replay.attempt == match replay.change {
-        :left_alone => Attempt(grid, leaving_alone(attempt.moves, result.switch))
-        :thrown_at_the_end => Attempt(grid, attempt.moves + [result.switch])
-      }
-  }
-
-  // If the search can still win from where the surge was lost, the player is pointed to a win.
-  claim if attempt.ending == :failed_in_surge
-      and not is_safe_after(grid, attempt.moves, :surge)
-      and shortest_finish(grid, attempt.moves, minutes) is not none {
-    result.reason is :whistled_too_soon(_)
-      or (result.reason is :shown_by(replay)
-        and replay.attempt.ending == :won
-        and replay.attempt.moves.size <= minutes)
-  }
-
-  // A whistle is too soon only if that many more moves, beginning with that switch, win in time.
-  claim if result.reason is :whistled_too_soon(move_count) {
-    attempt.ending == :failed_in_surge
-      and shortest_finish(grid, attempt.moves, minutes) is some(rest)
-      and rest.first() == result.switch
-      and rest.size == move_count
-  }
-
-  // The player is sent back to the start only if no replay of either kind would have won.
-  claim if result.reason is :begins_a_win(_) {
-    no_replay_wins(grid, attempt.moves, grid.switches())
-  }
-
-  // A failure before halftime is put down to the last move, and any remedy is safe at both steps.
   claim (result.reason is :broke_the_grid(_)) == (attempt.ending == :failed_at_switch)
-  claim if result.reason is :broke_the_grid(_) { attempt.moves.last() == result.switch }
-  claim if result.reason is :broke_the_grid(some(other)) {
-    earlier = attempt.moves[..attempt.moves.size - 1]
-    is_safe_after(grid, earlier + [other], :first_half)
-      and is_safe_after(grid, earlier + [other, result.switch], :first_half)
-  }
-
-  // If the search can win in time after any remedy, it can after the one that's offered.
-  claim if result.reason is :broke_the_grid(offered) {
-    earlier = attempt.moves[..attempt.moves.size - 1]
-    every other in grid.switches() {
-      if attempt.moves.size < minutes
-          and is_safe_after(grid, earlier + [other], :first_half)
-          and shortest_finish(grid, earlier + [other, result.switch], minutes) is not none {
-        offered is some(remedy)
-          and shortest_finish(grid, earlier + [remedy, result.switch], minutes) is not none
-      }
-    }
-  }
+  claim if lost_with_time_to_win(grid, attempt, minutes) { points_to_a_win(result.reason, minutes) }
 
   // The player is never told to throw a switch that isn't there.
   claim attempt.moves.has(result.switch) or grid.lines[result.switch].switch != :fixed
@@ -138,8 +68,7 @@ fn blame_for_surge(grid: Grid, attempt: Attempt, minutes: Size) -> Blame {
 // The worst of the replays that leave one of the player's switches alone.
 fn worst_replay(grid: Grid, moves: [Size]) -> Replay {
   claim moves.has(result.switch)
-  claim result.change == :left_alone
-    and result.attempt == Attempt(grid, leaving_alone(moves, result.switch))
+  claim result.change == :left_alone and is_true_replay(grid, moves, result)
 
   var worst = Replay(grid, moves, moves[0], :left_alone)
   for switch in moves[1..] {
@@ -152,6 +81,10 @@ fn worst_replay(grid: Grid, moves: [Size]) -> Replay {
 
 // The best replay of either kind, if that's better than what happened.
 fn best_replay(grid: Grid, attempt: Attempt) -> Replay? {
+  claim if result is some(replay) {
+    grid.lines[replay.switch].switch != :fixed and is_true_replay(grid, attempt.moves, replay)
+  }
+
   claim if result is none and attempt.ending != :won {
     no_replay_wins(grid, attempt.moves, grid.switches())
   }
@@ -169,13 +102,6 @@ fn best_replay(grid: Grid, attempt: Attempt) -> Replay? {
   }
 
   best
-}
-
-spec fn no_replay_wins(grid: Grid, moves: [Size], switches: [Size]) -> Bool {
-  every switch in switches {
-    Attempt(grid, leaving_alone(moves, switch)).ending != :won
-      and Attempt(grid, moves + [switch]).ending != :won
-  }
 }
 
 // The move that a hint would give, if there's still time to win after these.
@@ -221,6 +147,17 @@ fn last_thrown(grid: Grid, moves: [Size], minutes: Size) -> Blame {
   Blame { switch, reason: :broke_the_grid(winning else remedies.first()) }
 }
 
+fn Replay.new(grid: Grid, moves: [Size], switch: Size, change: Change) -> Replay {
+  plan = match change {
+    :left_alone => leaving_alone(moves, switch)
+    :thrown_at_the_end => moves + [switch]
+  }
+
+  Replay { switch, change, attempt: Attempt(grid, plan) }
+}
+
+fn Replay.into_blame(take self) -> Blame { Blame { switch: @switch, reason: :shown_by(self) } }
+
 fn leaving_alone(moves: [Size], switch: Size) -> List<Size> {
   claim every line: Size {
     result.count_of(line) == if line == switch { 0 } else { moves.count_of(line) }
@@ -241,4 +178,92 @@ fn is_worse(grid: Grid, first: Attempt, second: Attempt) -> Bool {
 
 fn peak_strain(grid: Grid, attempt: Attempt) -> Fraction {
   attempt.peak().strain(grid, attempt.peak().busiest_line(grid))
+}
+
+// The rest of this file defines the terms that the claims use.
+
+// The switch is the last move, and what's offered is a remedy for it. If the search can win in time
+// after any remedy, it can after that one.
+spec fn is_true_break(
+  grid: Grid,
+  moves: [Size],
+  minutes: Size,
+  switch: Size,
+  offered: Size?,
+) -> Bool {
+  if moves.last() != switch { return false }
+
+  earlier = moves[..moves.size - 1]
+  if offered is some(remedy) and not is_remedy(grid, earlier, remedy, switch) { return false }
+
+  every other in grid.switches() {
+    if moves.size < minutes
+        and is_remedy(grid, earlier, other, switch)
+        and shortest_finish(grid, earlier + [other, switch], minutes) is not none {
+      offered is some(remedy)
+        and shortest_finish(grid, earlier + [remedy, switch], minutes) is not none
+    }
+  }
+}
+
+spec fn is_remedy(grid: Grid, earlier: [Size], other: Size, switch: Size) -> Bool {
+  is_safe_after(grid, earlier + [other], :first_half)
+    and is_safe_after(grid, earlier + [other, switch], :first_half)
+}
+
+// The replay differs from these moves in just its own switch, and in the way that it says.
+spec fn is_true_replay(grid: Grid, moves: [Size], replay: Replay) -> Bool {
+  match replay.change {
+    :left_alone => replay.attempt == Attempt(grid, leaving_alone(moves, replay.switch))
+    :thrown_at_the_end => replay.attempt == Attempt(grid, moves + [replay.switch])
+  }
+}
+
+// The surge was lost, but `count` more moves, beginning with this switch, would have won in time.
+spec fn was_too_soon(
+  grid: Grid,
+  attempt: Attempt,
+  minutes: Size,
+  switch: Size,
+  count: Size,
+) -> Bool {
+  attempt.ending == :failed_in_surge
+    and shortest_finish(grid, attempt.moves, minutes) is some(rest)
+    and rest.first() == switch
+    and rest.size == count
+}
+
+// The player threw the switch, and without it they'd still have reached the surge, and lost there.
+// But their busiest line would have been closed, within its limit, and never tripped.
+spec fn is_true_backfire(grid: Grid, attempt: Attempt, switch: Size, replayed: Attempt) -> Bool {
+  line = attempt.peak().busiest_line(grid)
+  attempt.moves.has(switch)
+    and replayed == Attempt(grid, leaving_alone(attempt.moves, switch))
+    and attempt.ending == :failed_in_surge
+    and replayed.ending == :failed_in_surge
+    and replayed.peak().period == :surge
+    and not is_over_limit(grid, replayed.peak(), line)
+    and is_closed_throughout(replayed.cascade, line)
+}
+
+// Neither leaving one of these switches alone nor throwing it at the end wins.
+spec fn no_replay_wins(grid: Grid, moves: [Size], switches: [Size]) -> Bool {
+  every switch in switches {
+    Attempt(grid, leaving_alone(moves, switch)).ending != :won
+      and Attempt(grid, moves + [switch]).ending != :won
+  }
+}
+
+// The search can still win from where the surge was lost.
+spec fn lost_with_time_to_win(grid: Grid, attempt: Attempt, minutes: Size) -> Bool {
+  attempt.ending == :failed_in_surge
+    and not is_safe_after(grid, attempt.moves, :surge)
+    and shortest_finish(grid, attempt.moves, minutes) is not none
+}
+
+spec fn points_to_a_win(reason: Reason, minutes: Size) -> Bool {
+  reason is :whistled_too_soon(_)
+    or (reason is :shown_by(replay)
+      and replay.attempt.ending == :won
+      and replay.attempt.moves.size <= minutes)
 }
