@@ -1,3 +1,4 @@
+import ./notation { mixed_number }
 import ./samples { random_grid, triangle }
 
 // With every line closed, the surge loads them with 32 1/2, 17 1/2 and 7 1/2.
@@ -23,7 +24,8 @@ test "a chain in the first half never feels the kettles" {
   grid.lines[2].limit = 3
   cascade = Cascade(grid, [true, true, true], :first_half)
   expect cascade.trips.map(trip => trip.lines) == [[2]]
-  expect "{cascade.after(0).load(0)}, {cascade.after(1).load(0)}" == "16 1/4, 20"
+  expect "{mixed_number(cascade.after(0).load(0))}, {mixed_number(cascade.after(1).load(0))}"
+    == "16 1/4, 20"
 }
 
 test "a chain ends, having opened just the lines that it reports" (seed: u32) {

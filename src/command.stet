@@ -1,5 +1,5 @@
 // Reads what the player types.
-import ./fraction { Notation }
+import ./notation { Notation }
 
 pub type Verb = open | close | toggle
 

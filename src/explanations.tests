@@ -1,9 +1,9 @@
 // Reads each explanation as a player would, plays out what it supposes, and expects what it says.
 import ./attempt { Attempt, is_safe_after }
 import ./blame { Blame }
-import ./fraction { Notation }
 import ./game { GridNumber }
 import ./grid { Grid }
+import ./notation { Notation }
 import ./puzzle { Puzzle, puzzles }
 import ./reading { are_loads, blanks }
 import ./round { Round }

@@ -1,8 +1,9 @@
+import ./notation { mixed_number }
 import ./samples { full_grid, random_grid, triangle }
 
 fn surge_loads(grid: Grid, closed: [Bool]) -> Text {
   flows = Flows(grid, closed, :surge)
-  List.filled_by(closed.size, line => "{flows.load(line)}").join(", ")
+  List.filled_by(closed.size, line => "{mixed_number(flows.load(line))}").join(", ")
 }
 
 test "power divides by resistance, in exact fractions" {

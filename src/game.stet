@@ -2,8 +2,8 @@
 import ./command { Verb }
 import ./diagram
 import ./disk
-import ./fraction { Notation }
 import ./grid_file
+import ./notation { Notation }
 import ./puzzle { Puzzle, puzzles }
 import ./round { Refusal, Round }
 import ./screen

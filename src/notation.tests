@@ -2,7 +2,6 @@
 import system { FakeDisk }
 import ./attempt { Attempt }
 import ./cascade { Cascade }
-import ./fraction { Fraction, compared_in }
 import ./grid { Line }
 import ./playing { play, write_file }
 import ./puzzle { puzzles }
@@ -16,6 +15,11 @@ import ./story { chain_of_failures, explanation }
 
 with Fs, Disk, FileInfo, FileControl = FakeDisk.new()
 
+test "a fraction is shown as a mixed number in lowest terms" {
+  loads = [Fraction(174, 14), Fraction(2, 6), Fraction(8, 2), Fraction(0, 5)]
+  expect loads.map(load => mixed_number(load).text()) == ["12 3/7", "1/3", "4", "0"]
+}
+
 test "a load that's within its limit is rounded to the nearest tenth, and a half goes up" {
   (numerator, denominator, shown) = each(
     (87, 7, "12.4"),
@@ -28,7 +32,7 @@ test "a load that's within its limit is rounded to the nearest tenth, and a half
     (19_999, 20, "1000.0"),
     (2.pow(60) - 1, 2.pow(62), "0.2"),  // A float couldn't tell this from a quarter.
   )
-  expect Fraction(numerator, denominator).text_in(:decimals, limit: 1000) == shown
+  expect Notation.decimals.write(Fraction(numerator, denominator), limit: 1000).text() == shown
 }
 
 type Limit = Int where 1 <= it <= 999
@@ -45,26 +49,29 @@ test "loads that are close to each other, or to the limit, get the fewest places
   top = each(limit * bottom + nudges.0, (limit - each(0, 1)) * bottom + part % bottom)
   first = Fraction(top, bottom)
   second = Fraction((Int(i128(top) * other_bottom / bottom) + nudges.1).abs(), other_bottom)
-  expect are_loads([first.text_in(:decimals, limit)], [first], limit, :decimals)
-  (one, other) = compared_in(:decimals, first, second, limit)
+  expect are_loads([Notation.decimals.write(first, limit).text()], [first], limit, :decimals)
+  (one, other) = Notation.decimals.write_pair(first, second, limit)
   expect are_loads([one, other], [first, second], limit, :decimals)
 }
 
 test "two loads that differ in tenths may look alike in the places that the limit needs" {
   // They're 1.0 and 1.1 in tenths, and both 1.05 in hundredths.
-  expect compared_in(:decimals, Fraction(1049, 1000), Fraction(1051, 1000), 1) == ("1.049", "1.051")
-  expect compared_in(:decimals, Fraction(1049, 1000), Fraction(1051, 1000), 2) == ("1.0", "1.1")
+  expect Notation.decimals.write_pair(Fraction(1049, 1000), Fraction(1051, 1000), 1)
+    == ("1.049", "1.051")
+  expect Notation.decimals.write_pair(Fraction(1049, 1000), Fraction(1051, 1000), 2)
+    == ("1.0", "1.1")
 }
 
 test "a half goes up in any place, and zeros at the end are kept" {
-  expect Fraction(201, 200).text_in(:decimals, 1) == "1.01"
-  expect compared_in(:decimals, Fraction(0, 1), Fraction(1, 201), 1) == ("0.000", "0.005")
-  expect compared_in(:decimals, Fraction(9995, 1000), Fraction(10, 1), 10) == ("9.995", "10.000")
+  expect Notation.decimals.write(Fraction(201, 200), 1).text() == "1.01"
+  expect Notation.decimals.write_pair(Fraction(0, 1), Fraction(1, 201), 1) == ("0.000", "0.005")
+  expect Notation.decimals.write_pair(Fraction(9995, 1000), Fraction(10, 1), 10)
+    == ("9.995", "10.000")
 }
 
 test "the closest loads that there can be are told apart" {
   most = Int.max_value()
-  expect compared_in(:decimals, Fraction(most, most - 1), Fraction(most - 1, most - 2), 1)
+  expect Notation.decimals.write_pair(Fraction(most, most - 1), Fraction(most - 1, most - 2), 1)
     == ("1.00000000000000000010842021724855044342", "1.00000000000000000010842021724855044344")
 }
 

@@ -1,5 +1,6 @@
 // Reads what the game prints, for the other tests.
-import ./fraction { Fraction, Notation }
+import ./fraction { Fraction }
+import ./notation { Notation }
 
 // What the text has in place of each _ in the pattern, or none if it doesn't fit.
 pub fn blanks(text: Str, pattern: Str) -> List<Text>? {

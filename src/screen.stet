@@ -2,7 +2,7 @@
 import unicode/wrapping
 import ./attempt { Attempt, flows_after }
 import ./diagram
-import ./fraction { Notation }
+import ./notation { Notation }
 import ./round { Round }
 import ./story
 import ./tables

@@ -2,8 +2,8 @@
 import ./attempt { Attempt }
 import ./blame { Blame, Replay }
 import ./cascade { Cascade }
-import ./fraction { Notation, compared_in }
 import ./grid { Grid, Place }
+import ./notation { Notation }
 
 // Tells a chain of failures, with a sentence for each event.
 pub fn chain_of_failures(grid: Grid, cascade: Cascade, notation: Notation) -> List<Text> {
@@ -18,10 +18,10 @@ pub fn chain_of_failures(grid: Grid, cascade: Cascade, notation: Notation) -> Li
       load = flows.load(line)
       limit = grid.lines[line].limit
       change = if step > 0 and load.is_above(cascade.after(step - 1).load(line)) {
-        (from, to) = compared_in(notation, cascade.after(step - 1).load(line), load, limit)
+        (from, to) = notation.write_pair(cascade.after(step - 1).load(line), load, limit)
         "jumps from {from} to {to}"
       } else {
-        "carries {load.text_in(notation, limit)}"
+        "carries {notation.write(load, limit)}"
       }
 
       events.push("{grid.line_name(line)} {change} MW, over its limit of {limit}, and trips.")
@@ -68,8 +68,7 @@ fn explain_backfire(
 ) -> Text {
   line = attempt.peak().busiest_line(grid)
   limit = grid.lines[line].limit
-  (fine, raised) =
-    compared_in(notation, replayed.peak().load(line), attempt.peak().load(line), limit)
+  (fine, raised) = notation.write_pair(replayed.peak().load(line), attempt.peak().load(line), limit)
   "{grid.line_name(line)} would have been fine at {fine} MW, "
     + "but {doing(grid, [], switch)} raised that to {raised}. "
     + "Just leaving {grid.line_name(switch)} alone wouldn't have saved the grid, though."
@@ -116,7 +115,7 @@ fn compared_loads(grid: Grid, attempt: Attempt, replayed: Attempt, notation: Not
   load = attempt.peak().load(line)
   replayed_load = replayed.peak().load(line)
   limit = grid.lines[line].limit
-  (supposed, actual) = compared_in(notation, replayed_load, load, limit)
+  (supposed, actual) = notation.write_pair(replayed_load, load, limit)
   comparison = if load == replayed_load { "just the same" } else { "instead of {actual}" }
 
   outcome = if replayed.ending == :won {

@@ -1,8 +1,8 @@
 // Tables of each line's load and each town's demand.
 import unicode
 import ./flows { Flows }
-import ./fraction { Notation }
 import ./grid { Grid, Period }
+import ./notation { Notation }
 
 // Each of the `columns` is a heading, and the flows whose loads go below it.
 pub fn loads(
@@ -31,15 +31,15 @@ pub fn loads(
   unicode.format_table(rows, [:left, :left, :left, :right, :right]).trim_end()
 }
 
-fn load_cell(grid: Grid, flows: Flows, index: Size, notation: Notation) -> Text {
-  if not flows.closed[index] { return "  -" }
+// Whole parts of up to this many digits line up, so that a column is easy to scan.
+const whole_width = 3
 
-  // The whole parts line up, so that a column is easy to scan.
-  load = flows.load(index).text_in(notation, grid.lines[index].limit)
-  whole = load.cut(if notation == :decimals { '.' } else { ' ' }).0
-  indent = if whole.has('/') { 4 } else { max(3 - whole.size, 0) }
+fn load_cell(grid: Grid, flows: Flows, index: Size, notation: Notation) -> Text {
+  if not flows.closed[index] { return "-".pad_start(whole_width) }
+
+  load = notation.write(flows.load(index), grid.lines[index].limit)
   warning = if flows.is_overloaded(grid, index) { " !" } else { "" }
-  "{" ".repeat(indent)}{load}{warning}"
+  "{load.whole.pad_start(whole_width)}{load.rest}{warning}"
 }
 
 pub fn demands(grid: Grid) -> Text {

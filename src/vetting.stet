@@ -1,8 +1,9 @@
 // Decides whether a well-formed grid is fit to play.
 import ./attempt { flows_after, is_safe_after }
 import ./flows { is_over_limit }
-import ./fraction { Fraction, Notation }
+import ./fraction { Fraction }
 import ./grid { Grid }
+import ./notation { Notation }
 import ./search { shortest_finish }
 
 // If several apply, the first is the one that's reported.
@@ -61,7 +62,7 @@ pub fn Flaw.reason(self, grid: Grid, notation: Notation) -> Text {
   match self {
     :starts_dark(town) => "{town} starts out dark."
     :starts_overloaded(line, load) =>
-      "{grid.line_name(line)} starts at {load.text_in(notation, grid.lines[line].limit)} MW, "
+      "{grid.line_name(line)} starts at {notation.write(load, grid.lines[line].limit)} MW, "
         + "over its limit of {grid.lines[line].limit}."
     :needs_no_change => "it needs no change."
     :cannot_be_won => "it can't be won."
