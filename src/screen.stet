@@ -14,10 +14,19 @@ pub fn show(round: Round, notation: Notation) -> Text {
   sections.join("\n\n")
 }
 
-// Wraps the text, and indents all but its first line. It never splits a number such as 12 3/7.
+// While a paragraph is wrapped, this stands in for a space where it mustn't break.
+const tie = "~"
+
+// Wraps the text, and indents all but its first line. A word with a slash is tied to the one before
+// it, so that a number such as 12 3/7 isn't split.
+//
+// It's only for the game's own sentences, which have no tie, and no slash outside a fraction. The
+// names in them are just letters. For other text, use `wrap`.
 fn paragraph(text: Str, indent: Str = "") -> Text {
-  tied = text.words().map(word => if word.has('/') { "~{word}" } else { " {word}" }).join("")
-  wrap(tied.trim(), indent).replace("~", " ")
+  require not text.contains(tie)
+
+  tied = text.words().map(word => if word.has('/') { "{tie}{word}" } else { " {word}" }).join("")
+  wrap(tied.trim(), indent).replace(tie, " ")
 }
 
 // This suits a player's own words, since no character is special to it.
