@@ -5,7 +5,8 @@ import ./disk
 import ./grid_file
 import ./notation { Notation }
 import ./puzzle { Puzzle, puzzles }
-import ./round { Refusal, Round }
+import ./refusal { Refusal }
+import ./round { Round }
 import ./screen
 import ./search { find_route }
 import ./story
@@ -53,14 +54,17 @@ pub fn Game.respond(edit self, typed: Str) -> Reply {
     @notation == old @notation
   }
 
-  parsed = command.parse(typed) else return :say("That isn't a command. Type help for the list.")
+  @obey(typed) catch refusal { :say(@refusal_text(refusal)) }
+}
+
+// Carries out a command, or fails with a Refusal.
+fn Game.obey(edit self, typed: Str) -> Reply {
+  claim if fails { identical(self, old self) }
+
+  parsed = command.parse(typed) else fail Refusal.not_a_command
   text = match parsed {
     :switch(verb, name) => @throw_switch(verb, name)
-    :halftime => {
-      @round.blow_whistle()
-      if @round.ending == :won { @solved.add(@number) }
-      @view()
-    }
+    :halftime => @blow_whistle()
     :undo => @undo()
     :restart => @start(@number)
     :hint => @hint()
@@ -69,28 +73,30 @@ pub fn Game.respond(edit self, typed: Str) -> Reply {
     :grids => @grid_list()
     :grid(number) => @start(number)
     :next => @start(@number + 1)
-    :load(file) => @load(file) catch refused {
-      "Can't load {disk.shown_name(file)}: {refused.reason}"
-    }
+    :load(file) => @load(file)
     :export(file) => @export(file)
     :help => instructions()
     :quit => return :quit
-  } catch refusal {
-    @explain(refusal)
   }
 
   :say(text)
 }
 
 fn Game.throw_switch(edit self, verb: Verb, name: Str) -> Text {
-  line = @round.grid.find_line(name) else return "There's no such line. {@switch_list()}"
+  line = @round.grid.find_line(name) else fail Refusal.no_such_line
   was_closed = @round.closed()[line]
   if @round.ending is none and verb == (if was_closed { Verb.close } else { Verb.open }) {
-    return "{name} is {if was_closed { "closed" } else { "open" }} already."
+    fail Refusal.already_set(name, was_closed)
   }
 
   @round.throw_switch(line)
   "You {if was_closed { "open" } else { "close" }} {@round.grid.line_name(line)}.\n\n{@view()}"
+}
+
+fn Game.blow_whistle(edit self) -> Text {
+  @round.blow_whistle()
+  if @round.ending == :won { @solved.add(@number) }
+  @view()
 }
 
 fn Game.undo(edit self) -> Text {
@@ -119,13 +125,11 @@ fn Game.show_as(edit self, notation: Notation) -> Text {
 }
 
 fn Game.start(edit self, number: Int) -> Text {
-  if not (1 <= number <= @grid_count()) { return "The grids run from 1 to {@grid_count()}." }
+  if not (1 <= number <= @grid_count()) { fail Refusal.no_such_grid }
   @number = number
   @round = new_round(@numbered(number))
   @briefing()
 }
-
-data NotLoaded { reason: Text }
 
 fn Game.load(edit self, file: Str) -> Text {
   claim if fails { identical(self, old self) }
@@ -135,10 +139,10 @@ fn Game.load(edit self, file: Str) -> Text {
     @loaded.get(at) == own or (@number == puzzles.size + at + 1 and @loaded[at].title == own.title)
   }
 
-  contents = disk.read(file) catch problem { fail NotLoaded { reason: problem.reason } }
-  puzzle = grid_file.parse(contents) catch mistake { fail NotLoaded { reason: "{mistake}" } }
+  contents = disk.read(file) catch problem { fail Refusal.not_loaded(file, problem.reason) }
+  puzzle = grid_file.parse(contents) catch mistake { fail Refusal.not_loaded(file, "{mistake}") }
   if find_flaw(puzzle.grid, puzzle.minutes) is some(flaw) {
-    fail NotLoaded { reason: flaw.reason(puzzle.grid, @notation) }
+    fail Refusal.not_loaded(file, flaw.reason(puzzle.grid, @notation))
   }
 
   index = @loaded.find_where(own => own.title == puzzle.title) else @loaded.size
@@ -151,7 +155,7 @@ fn Game.load(edit self, file: Str) -> Text {
 
 fn Game.export(self, file: Str) -> Text {
   disk.write_new(file, grid_file.format(@numbered(@number))) catch problem {
-    return "Can't export to {disk.shown_name(file)}: {problem.reason}"
+    fail Refusal.not_exported(file, problem.reason)
   }
 
   "Exported to {disk.shown_name(file)}."
@@ -193,12 +197,19 @@ fn Game.switch_list(self) -> Text {
   "The switches are on {story.listed(grid.switches().map(line => grid.line_name(line)))}."
 }
 
-fn Game.explain(self, refusal: Refusal) -> Text {
+fn Game.refusal_text(self, refusal: Refusal) -> Text {
   match refusal {
+    :not_a_command => "That isn't a command. Type help for the list."
+    :no_such_line => "There's no such line. {@switch_list()}"
+    :no_switch => "That line has no switch. {@switch_list()}"
+    :already_set(line, is_closed) =>
+      "{line} is {if is_closed { "closed" } else { "open" }} already."
+    :out_of_time => screen.time_left(@round)
     :round_is_over if @number == @grid_count() => "This round is over. Type undo, restart or grids."
     :round_is_over => "This round is over. Type undo, restart or next."
-    :no_switch => "That line has no switch. {@switch_list()}"
-    :out_of_time => screen.time_left(@round)
     :nothing_to_undo => "There's nothing to undo."
+    :no_such_grid => "The grids run from 1 to {@grid_count()}."
+    :not_loaded(file, reason) => "Can't load {disk.shown_name(file)}: {reason}"
+    :not_exported(file, reason) => "Can't export to {disk.shown_name(file)}: {reason}"
   }
 }

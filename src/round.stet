@@ -1,8 +1,7 @@
 // One puzzle in play: the moves so far, and how they ended if they have.
 import ./attempt { Attempt, Ending, is_safe_after }
 import ./grid { Grid }
-
-pub type Refusal = round_is_over | no_switch | out_of_time | nothing_to_undo
+import ./refusal { Refusal }
 
 pub type Round {
   pub readonly grid: Grid,
