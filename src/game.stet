@@ -15,7 +15,6 @@ import ./vetting { find_flaw }
 // One of the grids that come with the game.
 pub type GridNumber = Int where 1 <= it <= puzzles.size
 
-// The grids that the player has loaded are numbered after the game's own.
 pub type Game {
   number: Int,
   round: Round,
@@ -38,11 +37,15 @@ fn new_round(puzzle: Puzzle) -> Round { Round(puzzle.grid, puzzle.minutes) }
 
 fn Game.grid_count(self) -> Int { puzzles.size + @loaded.size }
 
+// The number of the grid at this index in `loaded`. The player's grids come after the game's own.
+fn loaded_number(index: Int) -> Int { puzzles.size + 1 + index }
+
 fn Game.numbered(self, number: Int) -> read Puzzle {
-  if number <= puzzles.size { puzzles[number - 1] } else { @loaded[number - puzzles.size - 1] }
+  first_loaded = loaded_number(0)
+  if number < first_loaded { puzzles[number - 1] } else { @loaded[number - first_loaded] }
 }
 
-pub fn Game.welcome(self) -> Text { "KETTLES AT HALFTIME\n\n{instructions()}\n\n{@briefing()}" }
+pub fn Game.welcome(self) -> Text { "KETTLES AT HALFTIME\n\n{instructions()}\n\n{@full_view()}" }
 
 fn instructions() -> Text { "{command.help}\n\n{diagram.legend}" }
 
@@ -68,7 +71,7 @@ fn Game.obey(edit self, typed: Str) -> Reply {
     :undo => @undo()
     :restart => @start(@number)
     :hint => @hint()
-    :look => @briefing()
+    :look => @full_view()
     :show_as(notation) => @show_as(notation)
     :grids => @grid_list()
     :grid(number) => @start(number)
@@ -90,19 +93,19 @@ fn Game.throw_switch(edit self, verb: Verb, name: Str) -> Text {
   }
 
   @round.throw_switch(line)
-  "You {if was_closed { "open" } else { "close" }} {@round.grid.line_name(line)}.\n\n{@view()}"
+  "You {if was_closed { "open" } else { "close" }} {@round.grid.line_name(line)}.\n\n{@round_view()}"
 }
 
 fn Game.blow_whistle(edit self) -> Text {
   @round.blow_whistle()
   if @round.ending == :won { @solved.add(@number) }
-  @view()
+  @round_view()
 }
 
 fn Game.undo(edit self) -> Text {
   step = if @round.is_after_whistle() { "the whistle" } else { "your last switch" }
   @round.undo()
-  "The clock goes back to just before {step}.\n\n{@view()}"
+  "The clock goes back to just before {step}.\n\n{@round_view()}"
 }
 
 fn Game.hint(self) -> Text {
@@ -121,14 +124,14 @@ fn Game.hint(self) -> Text {
 
 fn Game.show_as(edit self, notation: Notation) -> Text {
   @notation = notation
-  "Loads are now shown as {notation.name}.\n\n{@view()}"
+  "Loads are now shown as {notation.name}.\n\n{@round_view()}"
 }
 
 fn Game.start(edit self, number: Int) -> Text {
   if not (1 <= number <= @grid_count()) { fail Refusal.no_such_grid }
   @number = number
   @round = new_round(@numbered(number))
-  @briefing()
+  @full_view()
 }
 
 fn Game.load(edit self, file: Str) -> Text {
@@ -136,7 +139,7 @@ fn Game.load(edit self, file: Str) -> Text {
 
   // It loses no grid but one of the player's that has the same title.
   claim every at, own in old @loaded {
-    @loaded.get(at) == own or (@number == puzzles.size + at + 1 and @loaded[at].title == own.title)
+    @loaded.get(at) == own or (@number == loaded_number(at) and @loaded[at].title == own.title)
   }
 
   contents = disk.read(file) catch problem { fail Refusal.not_loaded(file, problem.reason) }
@@ -148,7 +151,7 @@ fn Game.load(edit self, file: Str) -> Text {
   index = @loaded.find_where(own => own.title == puzzle.title) else @loaded.size
   if index < @loaded.size { @loaded[index] = puzzle } else { @loaded.push(puzzle) }
 
-  number = puzzles.size + index + 1
+  number = loaded_number(index)
   @solved.swap_remove(number)
   @start(number)
 }
@@ -161,13 +164,15 @@ fn Game.export(self, file: Str) -> Text {
   "Exported to {disk.shown_name(file)}."
 }
 
-fn Game.briefing(self) -> Text {
+// The grid's heading and briefing, and then the round.
+fn Game.full_view(self) -> Text {
   puzzle = @numbered(@number)
-  "=== Grid {@number} of {@grid_count()}: {puzzle.title} ===\n{screen.wrap(puzzle.briefing)}\n\n{@view()}"
+  heading = "=== Grid {@number} of {@grid_count()}: {puzzle.title} ==="
+  "{heading}\n{screen.wrap(puzzle.briefing)}\n\n{@round_view()}"
 }
 
 // The round, and what to do next if it's over.
-fn Game.view(self) -> Text {
+fn Game.round_view(self) -> Text {
   shown = screen.show(@round, @notation)
   ending = @round.ending else return shown
   advice = if ending != :won {
