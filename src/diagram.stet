@@ -44,7 +44,7 @@ pub fn draw(grid: Grid, flows: Flows, is_set_closed: [Bool]) -> Text {
 }
 
 fn position(place: Place) -> Point {
-  Point { x: margin + place.column * column_width, y: place.row * row_height }
+  Point { x: margin + place.square.column * column_width, y: place.square.row * row_height }
 }
 
 fn place_label(place: Place) -> Text {
@@ -68,7 +68,7 @@ fn Canvas.draw_line(edit self, grid: Grid, flows: Flows, index: Size, stroke: St
   line = grid.lines[index]
   var from = position(grid.places[line.from]), to = position(grid.places[line.to])
   if layout.corner(grid, line) is some(corner) {
-    if corner.row == grid.places[line.to].row {
+    if corner.row == grid.places[line.to].square.row {
       from = @draw_to_corner(from, to.y, stroke)
     } else {
       to = @draw_to_corner(to, from.y, stroke)

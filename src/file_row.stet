@@ -1,5 +1,5 @@
 // Reads one row of a grid's file, without looking at the others.
-import ./grid { Megawatts, Place, Resistance, Role, Switch }
+import ./grid { Megawatts, Place, Resistance, Role, Square, Switch }
 
 pub type Row = title(Text) | briefing(Text) | minutes(Size) | place(Place) | line(NamedLine)
 
@@ -72,7 +72,7 @@ fn parse_place(name: Str, across: Str, down: Str, role: Role) -> Place {
 
   column = parse_number("the position across", across, highest: 4) - 1
   row = parse_number("the position down", down, highest: 3) - 1
-  Place { name, role, column, row }
+  Place { name, role, square: Square { column, row } }
 }
 
 fn parse_uses(now: Str, later: Str) -> Role {

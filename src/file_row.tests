@@ -21,7 +21,7 @@ test "each value may be at either end of its range" {
   expect parse("station Ax at 1 1") == :place(Place { name: "Ax", role: :station })
   expect parse("junction Ax at 1 1") == :place(Place { name: "Ax", role: :junction })
   expect parse("town McMillan at 4 3 uses 1 999")
-    == :place(Place { name: "McMillan", role: :town(1, 999), column: 3, row: 2 })
+    == :place(Place { name: "McMillan", role: :town(1, 999), square: Square { column: 3, row: 2 } })
   expect parse("town Ax at 1 1 uses 999 999") == :place(Place { name: "Ax", role: :town(999, 999) })
   expect parse("line ZA resistance 1 limit 999")
     == :line(NamedLine { name: "ZA", resistance: 1, limit: 999, switch: :fixed })

@@ -7,10 +7,10 @@ pub type Period = first_half | surge
 
 pub type Role = station | junction | town(first_half: Megawatts, surge: Megawatts)
 
-// `column` and `row` say where it is on the map.
-pub data Place { name: Text, role: Role, column: Size = 0, row: Size = 0 }
+// A position on the map, counted from 0 at the top left.
+pub data Square { column: Size = 0, row: Size = 0 }
 
-pub data Square { column: Size, row: Size }
+pub data Place { name: Text, role: Role, square: Square = Square {} }
 
 // A line either has no switch, or has one that starts out open or closed.
 pub type Switch = fixed | open | closed
@@ -39,8 +39,6 @@ pub fn Place.demand(self, period: Period) -> Int {
     :surge => surge
   }
 }
-
-pub fn Place.square(self) -> Square { Square { column: @column, row: @row } }
 
 pub fn Grid.towns(self) -> List<Place> { @places.filter(place => place.role is :town(_, _)) }
 

@@ -1,6 +1,6 @@
 // The text of a grid's file, which README.md describes.
 import ./file_row { BadRow, NamedLine }
-import ./grid { Grid, Line, Place }
+import ./grid { Grid, Line, Place, Square }
 import ./layout
 import ./puzzle { Puzzle }
 
@@ -30,13 +30,16 @@ pub fn format(puzzle: Puzzle) -> Text {
 }
 
 fn place_row(place: Place) -> Text {
-  position = "{place.name} at {place.column + 1} {place.row + 1}"
+  position = "{place.name} at {square_text(place.square)}"
   match place.role {
     :station => "station {position}"
     :junction => "junction {position}"
     :town(first_half, surge) => "town {position} uses {first_half} {surge}"
   }
 }
+
+// A file counts across and then down, from 1.
+fn square_text(square: Square) -> Text { "{square.column + 1} {square.row + 1}" }
 
 fn line_row(grid: Grid, index: Size) -> Text {
   line = grid.lines[index]
@@ -107,7 +110,7 @@ fn Draft.add_place(edit self, place: Place, number: Int) {
       fail BadRow { advice: "{place.name} can't begin with the same capital as {other.name}." }
     }
 
-    if other.square() == place.square() {
+    if other.square == place.square {
       fail BadRow { advice: "{place.name} can't be on the same square as {other.name}." }
     }
   }
@@ -151,14 +154,14 @@ fn Draft.check_way(edit self, grid: Grid, index: Size) {
   name = grid.line_name(index)
   way = layout.way(grid, grid.lines[index])
   for at, place in grid.places {
-    if way.has(place.square()) {
+    if way.has(place.square) {
       @blame(max(@line_rows[index], @place_rows[at]), "{name} can't pass through {place.name}.")
     }
   }
 
   for other in 0..index {
     if layout.way(grid, grid.lines[other]).first_where(square => way.has(square)) is some(square) {
-      shared = "the square at {square.column + 1} {square.row + 1}"
+      shared = "the square at {square_text(square)}"
       @blame(@line_rows[index], "{name} can't share {shared} with {grid.line_name(other)}.")
     }
   }

@@ -1,5 +1,5 @@
 // The game's grids, from easiest to hardest.
-import ./grid { Grid, Line, Megawatts, Place, Resistance, Role, Switch }
+import ./grid { Grid, Line, Megawatts, Place, Resistance, Role, Square, Switch }
 
 // Throwing a switch takes one of the `minutes` that are left before halftime.
 pub data Puzzle { title: Text, briefing: Text, minutes: Size, grid: Grid }
@@ -218,7 +218,7 @@ pub const puzzles: List<Puzzle> = [
 ]
 
 fn place(name: Str, role: Role, column: Size, row: Size) -> Place {
-  Place { name, role, column, row }
+  Place { name, role, square: Square { column, row } }
 }
 
 // Each grid's places begin with A, B, C and so on, so a line's name says what it joins.

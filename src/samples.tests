@@ -1,7 +1,7 @@
 // Grids and rounds for the other tests.
 import random
 import ./attempt { flows_after }
-import ./grid { Grid, Line, Period, Place, Role, Switch }
+import ./grid { Grid, Line, Period, Place, Role, Square, Switch }
 import ./grid_file
 import ./puzzle { Puzzle }
 import ./round { Round }
@@ -12,8 +12,8 @@ pub fn triangle() -> Grid {
   Grid {
     places: [
       Place { name: "Ash", role: :station },
-      Place { name: "Bray", role: :town(20, 40), column: 1 },
-      Place { name: "Cole", role: :town(5, 10), row: 1 },
+      Place { name: "Bray", role: :town(20, 40), square: Square { column: 1 } },
+      Place { name: "Cole", role: :town(5, 10), square: Square { row: 1 } },
     ],
     lines: [
       Line { from: 0, to: 1, resistance: 1, limit: 35, switch: :closed },
@@ -59,13 +59,18 @@ pub fn full_grid(seed: u32) -> Grid {
   places = List.filled_by(12, index => {
     is_station = index == first_station or rng.chance(0.1)
     role: Role = if is_station { :station } else { :town(rng.between(900, 998), 999) }
-    Place { name: "{"ABCDEFGHIJKL"[index..=index]}ampton", role, column: index % 4, row: index / 4 }
+    Place {
+      name: "{"ABCDEFGHIJKL"[index..=index]}ampton",
+      role,
+      square: Square { column: index % 4, row: index / 4 },
+    }
   })
 
   var grid = Grid { places, lines: [] }
   rng.shuffle(edit grid.places)
-  for from, first in copy grid.places {
-    for to, second in copy grid.places {
+  squares = grid.places.map(place => place.square)
+  for from, first in squares {
+    for to, second in squares {
       if (second.column - first.column, second.row - first.row) is (1, 0) | (0, 1) {
         grid.lines.push(Line { from, to, resistance: [5, 7, 8, 9][rng.below(4)], limit: 999 })
       }
@@ -123,7 +128,11 @@ fn random_places(edit rng: random.Rng) -> List<Place> {
       :town(used, rng.between(used, 2 * used))
     }
 
-    Place { name: names[index], role, column: squares[index] % 4, row: squares[index] / 4 }
+    Place {
+      name: names[index],
+      role,
+      square: Square { column: squares[index] % 4, row: squares[index] / 4 },
+    }
   })
 }
 
