@@ -48,9 +48,11 @@ pub fn Grid.line_name(self, index: Size) -> Text {
   @places[line.from].name.first_bytes(1) + @places[line.to].name.first_bytes(1)
 }
 
-// The initials may come in either order.
+// The initials may come in either order, so AB is BA.
+pub fn is_same_line(name: Str, other: Str) -> Bool { name.bytes.sorted() == other.bytes.sorted() }
+
 pub fn Grid.find_line(self, name: Str) -> Size? {
-  @lines_where(index => @line_name(index).bytes.sorted() == name.bytes.sorted()).first()
+  @lines_where(index => is_same_line(@line_name(index), name)).first()
 }
 
 // The lines that have a switch.

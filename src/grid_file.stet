@@ -1,6 +1,6 @@
 // The text of a grid's file, which README.md describes.
 import ./file_row { BadRow, NamedLine }
-import ./grid { Grid, Line, Place, Square }
+import ./grid { Grid, Line, Place, Square, is_same_line }
 import ./layout
 import ./puzzle { Puzzle }
 
@@ -47,16 +47,17 @@ fn line_row(grid: Grid, index: Size) -> Text {
   if line.switch == :fixed { row } else { "{row} {line.switch.name}" }
 }
 
-// What a file has said so far. `place_rows` and `line_rows` say where it gave each place and line.
+// A place or a line, and the row that gave it.
+data Given<T> { value: T, row_number: Int }
+
+// What a file has said so far.
 type Draft {
   title: Text? = none,
   briefing: Text? = none,
   minutes: Size? = none,
-  places: List<Place> = [],
-  place_rows: List<Int> = [],
-  lines: List<NamedLine> = [],
-  line_rows: List<Int> = [],
-  earliest_mistake: (Int, Text)? = none,
+  places: List<Given<Place>> = [],
+  lines: List<Given<NamedLine>> = [],
+  earliest_mistake: Mistake? = none,
 }
 
 pub fn parse(contents: [u8]) -> Puzzle {
@@ -70,21 +71,23 @@ pub fn parse(contents: [u8]) -> Puzzle {
     }
   }
 
+  var grid = Grid { places: draft.places.map(place => place.value), lines: [] }
+
   // Without one of the places, a line that's right could be blamed for it.
-  lines: List<Line> = if has_every_place { draft.lay_lines() } else { [] }
-  if draft.earliest_mistake is some((number, advice)) { fail Mistake.in_row(number, advice) }
+  if has_every_place { draft.lay_lines(edit grid) }
+  if draft.earliest_mistake is some(mistake) { fail mistake }
 
   Puzzle {
     title: draft.title else fail Mistake.missing("title"),
     briefing: draft.briefing else fail Mistake.missing("briefing"),
     minutes: draft.minutes else fail Mistake.missing("minutes"),
-    grid: Grid { places: draft.places, lines },
+    grid,
   }
 }
 
 fn Draft.blame(edit self, number: Int, advice: Str) {
-  if @earliest_mistake is some((earliest, _)) and earliest <= number { return }
-  @earliest_mistake = (number, advice)
+  if @earliest_mistake is some(:in_row(earliest, _)) and earliest <= number { return }
+  @earliest_mistake = :in_row(number, advice)
 }
 
 // It fails if the row is wrong in itself, or clashes with an earlier one.
@@ -105,7 +108,8 @@ fn set_once<T>(edit field: T?, take value: T, what: Str) {
 }
 
 fn Draft.add_place(edit self, place: Place, number: Int) {
-  for other in @places {
+  for given in @places {
+    other = given.value
     if other.name[0] == place.name[0] {
       fail BadRow { advice: "{place.name} can't begin with the same capital as {other.name}." }
     }
@@ -115,54 +119,47 @@ fn Draft.add_place(edit self, place: Place, number: Int) {
     }
   }
 
-  @places.push(place)
-  @place_rows.push(number)
+  @places.push(Given { value: place, row_number: number })
 }
 
 fn Draft.add_line(edit self, line: NamedLine, number: Int) {
-  if @lines.first_where(other => other.name.bytes.sorted() == line.name.bytes.sorted())
-      is some(twin) {
-    fail BadRow { advice: "those places can have only one line, and they have {twin.name}." }
+  if @lines.first_where(other => is_same_line(other.value.name, line.name)) is some(twin) {
+    fail BadRow { advice: "those places can have only one line, and they have {twin.value.name}." }
   }
 
-  if line.switch != :fixed and @lines.count(other => other.switch != :fixed) == max_switches {
+  if line.switch != :fixed and @lines.count(other => other.value.switch != :fixed) == max_switches {
     fail BadRow { advice: "a grid can't have more than {max_switches} switches." }
   }
 
-  @lines.push(line)
-  @line_rows.push(number)
+  @lines.push(Given { value: line, row_number: number })
 }
 
-// Joins each line to its places, which may have come after it in the file.
-fn Draft.lay_lines(edit self) -> List<Line> {
-  var grid = Grid { places: @places, lines: [] }
+// Adds each line to a grid that has just the places, which may have come after it in the file.
+fn Draft.lay_lines(edit self, edit grid: Grid) {
   for index in 0..@lines.size {
-    line = @join_ends(@lines[index]) catch bad {
-      @blame(@line_rows[index], bad.advice)
-      break  // No later line can be blamed on an earlier row.
+    line = @join_ends(@lines[index].value) catch bad {
+      @blame(@lines[index].row_number, bad.advice)
+      return  // No later line can be blamed on an earlier row.
     }
 
     grid.lines.push(line)  // allow(slow-guard): twelve places have 66 lines at most.
     @check_way(grid, index)
   }
-
-  grid.lines
 }
 
 // A line clashes with any place, or earlier line, that's in its way.
 fn Draft.check_way(edit self, grid: Grid, index: Size) {
   name = grid.line_name(index)
+  number = @lines[index].row_number
   way = layout.way(grid, grid.lines[index])
-  for at, place in grid.places {
-    if way.has(place.square) {
-      @blame(max(@line_rows[index], @place_rows[at]), "{name} can't pass through {place.name}.")
-    }
+  for place in @places.filter(given => way.has(given.value.square)) {
+    @blame(max(number, place.row_number), "{name} can't pass through {place.value.name}.")
   }
 
   for other in 0..index {
     if layout.way(grid, grid.lines[other]).first_where(square => way.has(square)) is some(square) {
       shared = "the square at {square_text(square)}"
-      @blame(@line_rows[index], "{name} can't share {shared} with {grid.line_name(other)}.")
+      @blame(number, "{name} can't share {shared} with {grid.line_name(other)}.")
     }
   }
 }
@@ -173,6 +170,6 @@ fn Draft.join_ends(self, line: NamedLine) -> Line {
 }
 
 fn Draft.find_end(self, initial: Str) -> Size {
-  @places.find_where(place => place.name.starts_with(initial))
+  @places.find_where(place => place.value.name.starts_with(initial))
     else fail BadRow { advice: "no place begins with {initial}, so add one or rename the line." }
 }
