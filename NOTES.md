@@ -12,7 +12,8 @@ They hold on the eight grids, and on every grid that loads.
    during the surge.
 4. A line trips only if it's over its limit, and a chain of failures goes on until no line is.
 5. Every grid starts out safe, fails at halftime if I do nothing, and can be won in its minutes. A
-   well-formed grid of mine loads exactly when that's true of it, and never replaces one of the eight.
+   well-formed grid of mine loads exactly when that's true of it, and never replaces one of the
+   eight.
 6. What I'm told is true. Hints lead to a win, and if I play out what an explanation supposes, what
    happens is what it told me would happen. So a line that would have been "fine" is closed in that
    replay, is within its limit at the quoted load as the kettles go on, and never trips. And if I'm
@@ -20,9 +21,9 @@ They hold on the eight grids, and on every grid that loads.
    grid, none of those changes would have.
 7. If I call halftime and lose while I still had time to win, the explanation points to a win.
    There's time to win if the minutes left are enough, with no move taken back.
-8. A remedy is a switch that would have made my failed move safe. I'm offered the first, in the table
-   of lines, that leaves time to win after my earlier moves, the remedy and that move. If no remedy
-   leaves time, I'm offered the first that there is.
+8. A remedy is a switch that would have made my failed move safe. I'm offered the first, in the
+   table of lines, that leaves time to win after my earlier moves, the remedy and that move. If no
+   remedy leaves time, I'm offered the first that there is.
 9. A refused command changes nothing, and so costs no time.
 10. No file crashes the game, and every reply comes within two seconds.
 11. An exported grid loads, and looks and plays just like the original. Exporting never overwrites
@@ -33,15 +34,8 @@ They hold on the eight grids, and on every grid that loads.
     never look alike.
 
 ## Other rules
-**Playing**
+**Power**
 - Stations have no limits. All push equally hard, and resistance decides how much each one supplies.
-- Only some lines have a switch, and each grid allows a few moves, of one minute each.
-- The line that's furthest over its limit, in proportion, trips first, and lines that tie trip
-  together. Power then divides again, which may save or doom the others.
-- Any trip loses the round, even if every town stays lit.
-- Halftime comes only when I ask for it, even if no minutes are left.
-- Undo and hints are free. After halftime, the first undo takes back just the whistle.
-- Any grid can be played at any time. Nothing is saved between runs.
 
 **The switch that mattered most**
 - To find it, the game replays the round with one switch left alone, or thrown once more at the end.
@@ -59,8 +53,6 @@ They hold on the eight grids, and on every grid that loads.
 - An explanation says "with one more minute" exactly when there was no time for what it supposes.
 
 **What's shown**
-- Only a grid with no moves made shows a forecast of its halftime loads.
-- Percentages on the map are rounded up, so a line shows more than 100% exactly when it's overloaded.
 - `decimals` and `fractions` say "Loads are now shown as decimals." or "...as fractions.", even if
   they were already, and show the round as it stands, without the heading and briefing.
 - The sentences that compare two loads are those with "jumps from", "instead of" and "raised that

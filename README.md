@@ -1,23 +1,101 @@
 # Kettles at Halftime
 
-At halftime every kettle in the country will switch on. You have a few minutes to open and close
-switches on a small power grid, and every town must stay lit, within line limits, after each switch
-and through the surge. Power divides among all paths by their resistance, so connecting a line can
-overload one that was fine. The game prints each line's exact load, plays out any chain of failures
-and explains which switch mattered most. There are eight grids, and you can add your own.
+Kettles at Halftime is a puzzle that you play in a terminal. At halftime in the big match, every
+kettle in the country will switch on, and you have a few minutes to ready a small power grid for the
+surge by opening and closing its switches.
+
+You can't just send power where there's room for it. It divides among all the paths that it has, and
+more of it takes those of low resistance, so connecting a line can overload one that was fine. The
+game shows each line's load, plays out any chain of failures, and explains which switch mattered
+most. It has eight grids, and you can add your own.
+
+## How to play
+Build the game with `stet build`, and start it with `tmp/main`. To begin with the fourth grid, run
+`tmp/main 4`. Then type one command on each line.
+
+| Command | What it does |
+|-|-|
+| `close AB`, `open AB` | Closing a line lets it carry power, and opening it stops that. Each move takes one of the grid's minutes. `AB` alone throws the switch either way. |
+| `halftime` or `go` | This blows the whistle, and the kettles go on. Halftime waits for you, even when no minutes are left. |
+| `undo`, `restart` | These take back your last step, or all of them. The whistle counts as a step. |
+| `hint`, `look` | These tell you what to do next, or show the grid again. Like an undo, they're free. |
+| `grids`, `grid 3`, `next` | These list the grids, or start another. You can play any grid at any time. |
+| `help`, `quit` | These list the commands, or end the game. Nothing is saved between runs. |
+
+You win if every town has power and every line is within its limit, both after each of your moves
+and when the kettles go on. A line that's exactly at its limit holds. If any are over, the one that's
+furthest over, in proportion, *trips* and stops carrying power, along with any that tie with it. The
+power then divides again, which may trip others. Any trip loses the round, even if no town goes dark.
+
+### An example
+These commands win the first grid:
 
     stet build
-    tmp/main        # or tmp/main 4, to begin with the fourth grid
-
-Type a command on each line: `open AB`, `close BC`, `halftime`, `undo`, `hint`, `next` or `quit`.
-`help` lists the rest. This wins the first grid:
-
     printf 'close BC\nhalftime\n' | tmp/main
+
+The game prints its help, and then the grid:
+
+    === Grid 1 of 8: A Friendly ===
+    Bray hangs on a single line, and at halftime that won't be enough. Give its
+    power a second way in.
+
+        [Ash]--- AB* 72% >---(Bray)
+          |                     :
+       AC 20%                   :
+          v                     :
+       (Cole) . . . BC* . . . . +
+
+    Line  Joins      Switch  Resist.  Limit  MW now  At halftime
+    AB    Ash-Bray   closed        1     35   25      40 !
+    AC    Ash-Cole                 1     25    5      10
+    BC    Bray-Cole  open          2     15    -       -
+
+    Town         Bray  Cole
+    Uses now       25     5
+    At halftime    40    10
+
+    2 minutes to go. Throw a switch, or type halftime.
+
+**The map** shows a [station], which supplies power, and two (towns), which use it. Later grids also
+have a `<junction>`, which only passes power on. A line is named by the initials of its ends, and a
+`*` means that it has a switch. A closed line is solid, with an arrow for the way that its power
+runs, and the percentage of its limit that it uses, rounded up. An open line, such as BC, is dotted,
+and one that has tripped is drawn as `x x x`.
+
+**The first table** gives each line's resistance, and its limit and load in megawatts (MW). A `-`
+means that the line is open, and a `!` that the load is over the limit. Here AB carries 25 MW now,
+but would carry 40 at halftime, and its limit is 35. That forecast is only shown until you make a
+move. The second table says what each town uses.
+
+Closing BC gives Bray a second path, through Cole. The game shows the new loads, and then answers
+`halftime` like this:
+
+    The whistle blows, and every kettle in the country clicks on.
+
+    Line  Joins      Switch  Resist.  Limit  MW before  At halftime
+    AB    Ash-Bray   closed        1     35   20         32 1/2
+    AC    Ash-Cole                 1     25   10         17 1/2
+    BC    Bray-Cole  closed        2     15    5          7 1/2
+
+    The grid holds. Tea for everyone!
+
+        [Ash]--- AB* 93% >---(Bray)
+          |                     |
+       AC 70%                   |
+          v                     |
+       (Cole)--- BC* 50% >------+
+
+    The switch that mattered most was BC. Had you left BC open, the kettles would
+    have put 40 MW on AB instead of 32 1/2, against its limit of 35. The surge
+    would have tripped AB and blacked out Bray.
+
+    Solved! Type next for another grid.
 
 ## Decimals or fractions
 Loads begin as exact fractions, such as `12 3/7`. `decimals` shows them to the nearest tenth, such
 as `12.4`, with a half going up, and `fractions` changes back. Both are free, work at any time, and
-last until you change your mind or quit.
+last until you change your mind or quit. They apply to a line's load in every table and sentence.
+Limits, what towns use or lose, the map and exported files are the same either way.
 
 The game still works with exact loads, and gives more places only where a tenth would mislead:
 - A load that's over its line's limit gets the fewest places that show it as over. With a limit of
@@ -29,7 +107,8 @@ The game still works with exact loads, and gives more places only where a tenth 
 
 ## Grids of your own
 `load FILE` plays a grid from a file. `export FILE` writes the current grid, as it starts, to a new
-file that you can change or share. FILE is the rest of what you type, so it may have spaces.
+file that you can change or share. FILE is the rest of what you type, so it may have spaces. A
+grid's file looks like this:
 
     title Local Derby
     briefing Bray needs a second way in.
@@ -43,10 +122,10 @@ file that you can change or share. FILE is the rest of what you type, so it may 
 
 | Row | What it gives |
 |-|-|
-| `title`, `briefing` | One of each, in printable ASCII: 1–40 characters, and 1–300. |
-| `minutes` | Just once: how many moves there's time for, 1–20. |
-| `station`, `junction`, `town` | A place. Its name is 2–8 ASCII letters, and begins with a capital that begins no other. `at` gives it a square of its own: 1–4 across, then 1–3 down. A town `uses` 1–999 MW now, and from that much to 999 at halftime. |
-| `line` | Joins two different places by their initials, with a `resistance` of 1–9 and a `limit` of 1–999 MW. Each pair has one line at most. `open` or `closed` gives it a switch, and ten switches is the most. |
+| `title`, `briefing` | Give one of each, in printable ASCII. A title has 1–40 characters, and a briefing has 1–300. |
+| `minutes` | Give this once. It says how many moves there's time for, from 1 to 20. |
+| `station`, `junction`, `town` | Each is a place. Its name is 2–8 ASCII letters, and begins with a capital that begins no other. `at` gives it a square of its own: 1–4 across, then 1–3 down. A town `uses` 1–999 MW now, and from that much to 999 at halftime. |
+| `line` | It joins two different places by their initials, with a `resistance` of 1–9 and a `limit` of 1–999 MW. Each pair has one line at most. `open` or `closed` gives it a switch, and ten switches is the most. |
 
 - Numbers are whole. Rows come in any order, and places and lines keep the file's order in the game.
 - Blank rows, rows beginning with `#`, extra spaces and tabs, and Windows line endings are ignored.
@@ -62,121 +141,45 @@ minutes. Otherwise you're told why not, or which row to correct, and nothing cha
 numbered from 9, until you quit. Loading the title of one of yours again replaces it, unsolved.
 
 ## What's proved
-These hold for any grid, whenever the calculation finishes. They stop at the numbers and verdicts
-that the game works out. They rely on three jobs that are only tested:
-- Reading your commands and grid files, and passing them on.
-- Turning the answers into the words, numbers and maps that you see.
-- Finding a win whenever there is one, and finding the shortest. Hints, explanations and `load` all
-  use this *search*. It's proved that what it finds does win.
+`stet prove` shows that these hold on any grid, whenever the calculation finishes. They're about the
+numbers and verdicts that the game works out, before it puts them into words. *Safe* means that
+every town is supplied within line limits.
 
-Below, *safe* means that every town is supplied within line limits, and a *plan* is a list of moves.
-
-**Flows** (src/flows.stet, src/fraction.stet, and the exact solver in src/equations.stet)
-- What enters a town or a junction is exactly what leaves it or is used there.
-- Power divides among the closed lines by resistance, and an open line carries none.
-- A line's load is exact, and its percentage is its share of its limit, rounded up.
-
-**Chains of failures** (src/cascade.stet)
-- A chain begins with the switches as they were left. At each step, power divides again among the
-  lines that are still closed.
-- The lines that trip are exactly those that are furthest over their limits, in proportion. A chain
-  opens just the lines that it reports.
-- A chain can't go on forever, and no line is over its limit when it ends. The megawatts lost are
-  what the dark towns wanted.
-
-**Winning and losing** (src/attempt.stet)
-- A plan wins exactly when the grid is safe after each switch and during the surge. It's lost before
-  halftime exactly when a switch leaves the grid unsafe, and then it stops at the first that does.
-- Its chain of failures is the one that its own moves set off, with the kettles on unless it was
-  lost before halftime. A win has no trip and no blackout, and a loss has at least one of the two.
-
-**Rounds** (src/round.stet, src/grid.stet)
-- A move is accepted exactly when the round is in play, the line has a switch and a minute is left.
-  It changes just that line, and ends the round exactly when it leaves the grid unsafe.
-- A round that's in play has been safe after every move. The whistle can always blow then, and the
-  surge alone decides the round.
-- An undo takes back just the whistle if it has blown, and otherwise just the last move, and the
-  round is in play again. It's refused only if there's nothing to take back.
-- A refusal changes nothing, and a round's ending is always the verdict on its moves.
-
-**Hints** (src/search.stet)
-- The plan behind a hint wins, fits in the time, and adds moves only on lines that have a switch.
-
-**Explanations** (src/blame.stet). A *replay* is your round played again with one switch treated
-differently. That it keeps your other moves in order, and which replay is chosen, are only tested.
-- When a switch is blamed for a line that would have been fine, it's one that you threw, and the
-  replay that leaves it alone gets as far as the surge, and loses there. In that replay the line is
-  closed, is within its limit as the kettles go on, and never trips.
-- Any other replay either leaves the blamed switch alone, or throws it once more at the end.
-- If you're told that you called halftime "too soon", there was still time to win in the number of
-  moves that you're told, beginning with the switch that's named.
-- If you lose in the surge, and the search finds a win in the minutes left, then either you're told
-  that it was too soon, or you're shown a replay that wins in time.
-- If you're told that neither leaving one switch alone nor throwing one more at the end "would have
-  saved the grid", no replay of either kind wins, for any switch.
-- A failure before halftime is blamed on the last move. If that "would have been safe after" another
-  switch, the grid is safe after each of the two. That the game says when there was no time for both
-  is only tested.
-- That other switch is a *remedy*. If the search finds a win in time after any remedy, it finds one
-  after the remedy that's offered.
-- The line that's blamed, or offered as a remedy, is one that you threw or one that has a switch.
-
-**Loading and exporting** (src/vetting.stet, src/game.stet, src/main.stet)
-- A grid is judged fit to play exactly when it starts safe, is unsafe in the surge if it's left
-  alone, and the search finds a win within its minutes. Only fit grids are loaded. That every fit
-  grid does load is only tested.
-- A town that "starts out dark", or a line that starts over its limit, is the first that does. A
-  grid "needs no change" exactly when it's safe both now and in the surge.
-- A `load` that's refused changes nothing. One that succeeds replaces none of your grids, except one
-  with the same title.
-- All that the program does to files is read them, and save new ones by a call that never overwrites.
-
-**Decimals** (src/fraction.stet, src/game.stet)
-- A load is rounded to the nearest in its last place, and a half goes up.
-- At the number of places that's chosen, a load is over its limit exactly when the exact one is, and
-  of two that are compared, one is larger exactly when the exact one is. It's the fewest places that
-  do so, one at least, and the search for it always ends. That each table and sentence passes the
-  right loads and limit, and where the point is written, are only tested.
-- The game begins with fractions. `decimals` and `fractions` set your choice and change nothing
-  else, and no other command changes it. That your choice has no effect on later moves, hints or the
-  switch that mattered most is only tested.
-
-## What's checked at run time
-The program stops, and gives no wrong answer, if a number overflows or the solver meets an equation
-that doesn't determine its unknown. It stops too if it needs a win for a hint or an explanation, and
-finds none. The tests show that none of these happens on the eight grids, and try generated grids
-too, including 500 full maps with large numbers.
+- **Flows.** What enters a town or a junction is exactly what leaves it or is used there. Power
+  divides among the closed lines by resistance, and an open line carries none.
+- **Failures.** The lines that trip are exactly those that are furthest over their limits. Every
+  chain of failures ends, and no line is over its limit then.
+- **Rounds.** You win exactly when the grid is safe after each move and in the surge. A move needs a
+  switch and a minute, an undo takes back one step, and a refusal leaves the game as it was.
+- **Hints.** Any plan that the search for a win finds does win, within the grid's minutes.
+- **Explanations.** A line that "would have been fine" stays closed, and is within its limit as the
+  kettles go on. A move that "would have been safe after" another is safe after it. A whistle is
+  "too soon" only if there was still time to win. If you're told that neither leaving one switch
+  alone nor throwing one more "would have saved the grid", none of those changes wins.
+- **Files.** A grid loads only if it starts safe, fails if it's left alone, and can be won in its
+  minutes. It replaces only a grid of yours with the same title. Files are only read, or saved by a
+  call that never overwrites.
+- **Decimals.** A load is rounded correctly. It gets the fewest places, one at least, at which it
+  looks over its limit exactly when it is. Two loads that are compared get the fewest at which that's
+  true of both, and one looks larger exactly when it is.
 
 ## What's only tested
-"Every position" means every round that can be reached on the eight grids, following just one order
-of any safe moves that could come in several. Other orders are tried at random, for hints and
-explanations. The same checks run on generated grids with up to four switches and four minutes.
-- Each of the eight grids starts safe, fails if it's left alone, and can be won in time. The
-  calculation finishes, with no overflow, for every setting of their switches.
-- Each grid's printed loads, at the start and after a win, match numbers that were worked out apart
-  from this program (src/game.tests).
-- In every position, the table of loads, the map's lines, arrows and percentages, and the list of
-  trips and blackouts are read back, and agree with the proved flows (src/screen.tests).
-- In every position, the switch that mattered most is chosen as NOTES.md says. Playing out what its
-  explanation supposes gives the loads, trips and blackouts that it names. A round accepts those
-  moves, and needs one more minute exactly when the explanation says so. It's restarted only if the
-  explanation says "from the start" (src/explanations.tests).
-- In every position, trying every move shows whether there was still time to win. If there was, a
-  loss in the surge is explained by a plan that wins in time, and "too soon" gives the hint's move
-  and count. A remedy is the first that leaves time to win, or else the first that's safe.
-- From every position, the hints win in as many steps as they say. The search agrees with trying
-  every plan on small grids.
-- The tables, chains of failures and explanations above are read back in both decimals and
-  fractions. Their decimals agree with long division, and an explanation names the same switch and
-  supposes the same plan either way. So that more places are needed, they're also read back on
-  generated grids where a line is only just over its limit, as is the refusal of one that starts so.
-- Random games that change between the two have the same moves, endings and hints as games that
-  never do, and the same replies whenever they're back in fractions (src/game.tests).
-- A file's rules, and the row that's blamed for a mistake, by examples. Each of the eight grids, and
-  generated ones, is read back from its export just as it was. Generated files, good and bad, read
-  the same with a byte-order mark or Windows line endings (src/grid_file.tests).
-- On 600 generated grids, whether one is fit, can't be won or needs more minutes agrees with trying
-  every move (src/vetting.tests).
-- Replies come within two seconds on a full map where the search has to try all 1,024 settings, and
-  for the largest files, a pipe and a device (test/files.sh).
-- The reading of commands, the list of solved grids and the rest of what's printed, by examples.
+`stet test --scripts` tries the rest. Many tests visit every position of the eight grids and of small
+generated ones, following just one order of any safe moves that could come in several.
+
+| What's tested | Where, in src/ |
+|-|-|
+| The search finds a win whenever there is one, and finds the shortest. So hints win in as many steps as they say, and every grid that's fit to play loads. | search.tests, game.tests, vetting.tests |
+| The eight grids start safe, need a change and can be won. Their loads match numbers that were worked out apart from this program. | puzzle.tests, game.tests |
+| The switch that mattered most, and any remedy, are chosen as NOTES.md says. What an explanation supposes plays out as it says. | explanations.tests |
+| Explanations and chains of failures are worded correctly. | story.tests |
+| The printed maps, tables and failures agree with the proved flows. | screen.tests |
+| Each table and sentence writes the right loads with the right digits, and choosing decimals has no effect on play. | notation.tests, game.tests |
+| Commands and grid files are read correctly, the right row is blamed for a mistake, and an export loads again. | game.tests, grid_file.tests, own_grids.tests |
+
+The script test/files.sh checks that replies come within two seconds, on the largest files and on a
+grid where the search has to try all 1,024 settings.
+
+Three things are checked as the program runs, and it stops rather than give a wrong answer: that no
+number overflows, that the flows can be solved, and that there's a win when a hint or an explanation
+needs one. That it never has to stop is only tested.
