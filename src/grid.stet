@@ -49,7 +49,9 @@ pub fn Grid.line_name(self, index: Size) -> Text {
 }
 
 // The initials may come in either order, so AB is BA.
-pub fn is_same_line(name: Str, other: Str) -> Bool { name.bytes.sorted() == other.bytes.sorted() }
+pub fn is_same_line(name: Str, other: Str) -> Bool {
+  name == other or (name.bytes is [from, to] and other.bytes == [to, from])
+}
 
 pub fn Grid.find_line(self, name: Str) -> Size? {
   @lines_where(index => is_same_line(@line_name(index), name)).first()
