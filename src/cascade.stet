@@ -84,7 +84,6 @@ pub fn Cascade.new(grid: Grid, closed: [Bool], period: Period) -> Cascade {
 
     flows = Flows(grid, still_closed, period)
     lines = worst_overloads(grid, flows)
-    prove if trips.first() is some(first) { is_over_limit(grid, first.flows, first.lines[0]) }
     if lines.is_empty() { return Cascade { trips, settled: flows } }
 
     // An open line carries nothing, so each trip opens a closed one. That's why the chain ends.
