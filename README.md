@@ -23,9 +23,10 @@ Build the game with `stet build`, and start it with `tmp/main`. To begin with th
 | `help`, `quit` | These list the commands, or end the game. Nothing is saved between runs. |
 
 You win if every town has power and every line is within its limit, both after each of your moves
-and when the kettles go on. A line that's exactly at its limit holds. If any are over, the one that's
-furthest over, in proportion, *trips* and stops carrying power, along with any that tie with it. The
-power then divides again, which may trip others. Any trip loses the round, even if no town goes dark.
+and when the kettles go on. A line that's exactly at its limit holds. If any are over, the one
+that's furthest over, in proportion, *trips* and stops carrying power, along with any that tie with
+it. The power then divides again, which may trip others. Any trip loses the round, even if no town
+goes dark.
 
 ### An example
 These commands win the first grid:
@@ -160,12 +161,12 @@ every town is supplied within line limits.
   minutes. It replaces only a grid of yours with the same title. Files are only read, or saved by a
   call that never overwrites.
 - **Decimals.** A load is rounded correctly. It gets the fewest places, one at least, at which it
-  looks over its limit exactly when it is. Two loads that are compared get the fewest at which that's
-  true of both, and one looks larger exactly when it is.
+  looks over its limit exactly when it is. Two loads that are compared get the fewest at which
+  that's true of both, and one looks larger exactly when it is.
 
 ## What's only tested
-`stet test --scripts` tries the rest. Many tests visit every position of the eight grids and of small
-generated ones, following just one order of any safe moves that could come in several.
+`stet test --scripts` tries the rest. Many tests visit every position of the eight grids and of
+small generated ones, following just one order of any safe moves that could come in several.
 
 | What's tested | Where, in src/ |
 |-|-|
